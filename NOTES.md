@@ -1,0 +1,15 @@
+# Notes
+
+## Open questions
+- **What should an overloaded tick do, besides being reported?** SPEC.md doesn't say. Here it still runs to its end, as if the processor's clock had slipped, so the budget never changes which cells fire. Cutting it short would make the result depend on the order of the cells.
+- **May a program decay a register only sometimes, or twice?** Then decay after a quiet spell couldn't equal decay tick by tick. So decays have to come first in a program, at most one for each register, and any other program is refused.
+- **How large is the processor?** SPEC.md gives no instruction set, word size or budget. They're invented here, and README.md lists them.
+
+## Rules that must always hold
+1. The order in which spikes reach a cell on one tick never changes what it does.
+2. A cell that was quiet for a while has decayed exactly as much as if it had decayed on every tick.
+3. Every tick that goes over the instruction budget is reported, and no other tick is.
+4. A spike arrives once, exactly as many ticks later as its connection says.
+5. A cell runs once on each tick when a spike reaches it, and costs nothing on any other.
+6. A sum that's too large stops at the register's limit, and never wraps round to the other sign.
+7. No cell's program can hang or crash the emulator, and a mistake in a file is reported with its line.
