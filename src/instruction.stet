@@ -1,0 +1,101 @@
+// The instruction set. Each instruction is a word of four bytes, with the highest first:
+//
+//   4 bits   the operation
+//   1 bit    set if the operand is a register, and clear if it's a number
+//   3 bits   the register that's changed or tested
+//   8 bits   how many instructions a jump skips. Jumps only go forward, so every program ends
+//   16 bits  the operand
+//
+// The fields that an operation doesn't use are zero.
+import ./level { Level }
+
+must not panic
+
+pub const instruction_bytes = 4
+
+// What follows the operation's name.
+pub table Form | has_operands: Bool | has_label: Bool | usage: Str {
+  bare         | false              | false           | "nothing"
+  goto         | false              | true            | "a label"
+  fraction     | true               | false           | "v, a, b or c, and a number from 0 to 256"
+  amount       | true               | false           | "v, a, b or c, and a number from 0 to 32767"
+  arithmetic   | true               | false           | "a register, and a register or a number"
+  threshold    | true               | true            | "a register, a register or a number, and a label"
+}
+
+// An operation's position is its opcode.
+pub table Op | form: Form {
+  halt       | :bare
+  fire       | :bare
+  decay      | :fraction
+  leak       | :amount
+  set        | :arithmetic
+  add        | :arithmetic
+  sub        | :arithmetic
+  scale      | :arithmetic
+  min        | :arithmetic
+  max        | :arithmetic
+  below      | :threshold
+  atleast    | :threshold
+  jump       | :goto
+}
+
+// A cell keeps the first four between runs. The last starts each run as the sum of its spikes.
+pub table Register | word: Str {
+  v                | "v"
+  a                | "a"
+  b                | "b"
+  c                | "c"
+  input            | "in"
+}
+
+pub type Operand = number(Level) | register(Register)
+
+pub data Instruction {
+  op: Op,
+  register: Register = :v,
+  operand: Operand = :number(0),
+  skip: u8 = 0,
+}
+
+pub fn Instruction.is_valid(self) -> Bool {
+  form = @op.form
+  if @skip != 0 and not form.has_label { return false }
+  match form {
+    :bare | :goto => @register == :v and @operand == :number(0)
+    :fraction => @register != :input and @operand is :number(0..=256)
+    :amount => @register != :input and @operand is :number(0..=32_767)
+    :arithmetic | :threshold => true
+  }
+}
+
+pub fn Instruction.encode(self) -> [u8; instruction_bytes] {
+  claim if @is_valid() { decode(result) == self }
+
+  (mode, operand) = match @operand {
+    :number(number) => (0, u16.wrap(number))
+    :register(register) => (8, u16(Int(register)))
+  }
+
+  [u8(16 * Int(@op) + mode + Int(@register)), @skip, u8(operand / 256), u8(operand % 256)]
+}
+
+// Returns none for bytes that aren't an instruction.
+pub fn decode(bytes: [u8; instruction_bytes]) -> Instruction? {
+  claim if result is some(instruction) { instruction.is_valid() }
+
+  [head, skip, high, low] = bytes
+  bits = 256 * u16(high) + low
+  instruction = Instruction {
+    op: try Op.all.get(head / 16),
+    register: try Register.all.get(head % 8),
+    operand: if head % 16 >= 8 {
+      :register(try Register.all.get(bits))
+    } else {
+      :number(Level.wrap(bits))
+    },
+    skip,
+  }
+
+  if instruction.is_valid() { instruction } else { none }
+}
