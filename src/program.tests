@@ -1,0 +1,69 @@
+import ./instruction { Op }
+
+fn program_of(code: [Instruction]) -> Program {
+  load(code.map(instruction => instruction.encode()))
+}
+
+fn on_v(op: Op, number: Level, skip: u8 = 0) -> Instruction {
+  Instruction { op, operand: :number(number), skip }
+}
+
+const fire = Instruction { op: :fire }
+const add_input = Instruction { op: :add, operand: :register(:input) }
+
+fn calculate(op: Op, v: Level, operand: Level) -> Level {
+  var registers: Registers = [v, 0, 0, 0]
+  _ = program_of([on_v(op, operand)]).run(edit registers, 0, 1)
+  registers[0]
+}
+
+test calculate {
+  :set, 1, -7              => -7
+  :add, 30_000, 30_000     => 32_767
+  :add, -30_000, -30_000   => -32_768
+  :sub, 5, 7               => -2
+  :sub, 0, -32_768         => 32_767
+  :scale, -5, 128          => -2
+  :scale, -32_768, -32_768 => 32_767
+  :min, 3, -4              => -4
+  :max, 3, -4              => 3
+}
+
+fn jumps(op: Op, v: Level, threshold: Level) -> Bool {
+  var registers: Registers = [v, 0, 0, 0]
+  not program_of([on_v(op, threshold, skip: 1), fire]).run(edit registers, 0, 1).fired
+}
+
+test jumps {
+  :below, 9, 10    => true
+  :below, 10, 10   => false
+  :atleast, 9, 10  => false
+  :atleast, 10, 10 => true
+}
+
+test "a leaky cell fires only if its spikes come close together" {
+  program =
+    program_of([on_v(:decay, 128), add_input, on_v(:below, 100, skip: 2), fire, on_v(:set, 0)])
+  var registers: Registers = [0; 4]
+  expect program.run(edit registers, 80, 1) == Outcome { fired: false, instructions: 3 }
+  expect not program.run(edit registers, 80, 3).fired and registers[0] == 90
+  expect program.run(edit registers, 80, 1) == Outcome { fired: true, instructions: 5 }
+  expect registers[0] == 0
+}
+
+test "programs that are refused" {
+  expect program_of([add_input, on_v(:decay, 1)]) fails Refused { position: 1, flaw: :late_decay }
+  expect program_of([on_v(:leak, 1), on_v(:decay, 1)]) fails Refused {
+    position: 1,
+    flaw: :second_decay,
+  }
+
+  expect program_of([on_v(:below, 0, skip: 2), fire]) fails Refused {
+    position: 0,
+    flaw: :jump_past_end,
+  }
+
+  expect load([[0xff, 0, 0, 0]]) fails Refused { position: 0, flaw: :invalid }
+  expect program_of(List.filled(256, fire)).code.size == 256
+  expect program_of(List.filled(257, fire)) fails Refused { position: 256, flaw: :too_long }
+}
