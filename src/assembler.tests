@@ -1,0 +1,58 @@
+fn bytes_of(body: Str) -> Text {
+  programs = assemble("program p\n{body}\nend")
+  program = programs.get("p") else panic("it was just assembled")
+  program.code.map(instruction => codec.hex(instruction.encode())).join(" ")
+}
+
+test "every form of instruction" {
+  expect bytes_of("") == ""
+  expect bytes_of("decay v 64\nleak c 1\nadd v in\nset in -1")
+    == "20000040 33000001 58000004 4400ffff"
+  expect bytes_of("below a b done\nfire\njump last\nlast: halt\ndone:")
+    == "a9030002 10000000 c0000000 00000000"
+  expect bytes_of("bytes c0 01 00 00\nbytes 10000000") == "c0010000 10000000"
+}
+
+test "comments, tabs and a file from Windows" {
+  expect assemble("\u{feff}# cells\r\nprogram p\r\n\tfire # always\r\nend\r\n").keys() == ["p"]
+}
+
+test "a jump over the longest program" {
+  expect bytes_of("jump out\n{"fire\n".repeat(255)}out:").starts_with("c0ff0000")
+  expect mistake_in("program p\njump out\n{"fire\n".repeat(256)}out:\nend")
+    == "258: a program can have at most 256 instructions"
+}
+
+fn mistake_in(text: Str) -> Text {
+  _ = assemble(text) catch mistake { return "{mistake.line}: {mistake.message}" }
+  "none"
+}
+
+test mistake_in {
+  "fire"                      => "1: expected 'program NAME'"
+  "end"                       => "1: there's no program to end"
+  "\nprogram p"               => "2: this program has no 'end'"
+  "program p\nprogram q\nend" => "1: this program has no 'end'"
+  "program p\nend\nprogram p" => "3: there's already a program named 'p'"
+  "program 2"                 => "1: a name is a letter and then letters, digits or _, not '2'"
+}
+
+fn mistake_in_body(body: Str) -> Text { mistake_in("program p\n{body}\nend") }
+
+test mistake_in_body {
+  "spike"            => "2: there's no instruction named 'spike'"
+  "fire v"           => "2: 'fire' takes nothing"
+  "add d 1"          => "2: the registers are v, a, b, c and in, not 'd'"
+  "decay v 257"      => "2: 'decay' takes v, a, b or c, and a number from 0 to 256"
+  "fire\n\nleak v 1" => "4: decay and leak have to come before all other instructions"
+  "jump out"         => "2: there's no label named 'out'"
+  "top: jump top"    => "2: a jump can only go forward"
+  "x:\nx:"           => "3: there's already a label named 'x'"
+  "bytes 10 00"      => "2: 'bytes' takes four bytes in hex, such as 58 00 00 04"
+  "bytes ff000000"   => "2: these bytes aren't an instruction"
+  "bytes c0010000"   => "2: this jumps past the end of the program"
+}
+
+test "a number that's too large for a register" {
+  expect mistake_in_body("add v 32768").ends_with("from -32768 to 32767, not '32768'")
+}
