@@ -1,0 +1,52 @@
+import ./assembler { assemble }
+import ./wiring { read_network }
+
+const programs = """
+  program relay
+    fire
+  end
+  program positive
+    below in 1 done
+    fire
+  done:
+  end
+  """
+
+fn network_of(text: Str) -> Network { read_network(text, assemble(programs)) }
+
+test "a spike crosses each connection once, after its delay" {
+  network = network_of("""
+    layer n 4x1 relay
+    n[0,0] n[3,0] 1 65535
+    n[0,0] n[1,0] 1 1
+    n[0,0] n[2,0] 1 7
+    n[0,0] n[1,0] 1 7
+    """)
+  var processor = Processor(network), seen = List<Text>()
+  processor.stimulate(0, 1)
+  for _ in 0..140_000 {
+    activity = processor.step()
+    for cell in activity.fired.sorted() { seen.push("{cell} at {activity.tick}") }
+  }
+
+  expect seen == ["0 at 0", "1 at 1", "1 at 7", "2 at 7", "3 at 65535"]
+}
+
+test "quiet cells don't run" {
+  network = network_of("layer n 100x100 relay")
+  var processor = Processor(network)
+  expect processor.step() == Activity { tick: 0 }
+  processor.stimulate(42, 5)
+  processor.stimulate(42, -5)
+  expect processor.step() == Activity { tick: 1, fired: [42], runs: 1, instructions: 1 }
+  expect processor.step() == Activity { tick: 2 }
+}
+
+test "spikes are summed before they're clamped, in any order" {
+  network = network_of("layer n 1x1 positive")
+  weights: List<Level> = [32_767, 32_767, -32_767, -32_766]
+  first = each(0..4)
+  var processor = Processor(network)
+  for i in 0..4 { processor.stimulate(0, weights[(first + i) % 4]) }
+  expect processor.step().fired == [0]
+}
