@@ -1,4 +1,6 @@
+import random
 import ./assembler { assemble }
+import ./model { Model, Sent, any_design, any_level, cell_count }
 import ./wiring { read_network }
 
 const programs = """
@@ -49,4 +51,28 @@ test "spikes are summed before they're clamped, in any order" {
   var processor = Processor(network)
   for i in 0..4 { processor.stimulate(0, weights[(first + i) % 4]) }
   expect processor.step().fired == [0]
+}
+
+test "agrees with a model that decays every cell on every tick" (seed: u64, is_sparse: Bool) {
+  var rng = random.new(seed)
+  design = any_design(edit rng)
+  network = read_network(design.network_text(), assemble(design.programs_text()))
+  var processor = Processor(network), slow = Model {}
+  (ticks, chance) = if is_sparse { (200, 0.01) } else { (30, 0.3) }
+  for tick in 0..ticks {
+    for cell in 0..cell_count {
+      if not rng.chance(chance) { continue }
+      weight = any_level(edit rng)
+      processor.stimulate(CellId(cell), Level(weight))
+      slow.spikes.push(Sent { due: tick, cell, weight })
+    }
+
+    activity = processor.step()
+    expected = slow.step(design, tick)
+    expect activity.fired.map(cell => Int(cell)).sorted() == expected.fired
+    expect activity.runs == expected.ran.size and activity.instructions == expected.instructions
+    for cell in expected.ran {
+      expect processor.cells[cell].registers.map(each => Int(each)) == slow.registers[cell][..4]
+    }
+  }
 }
