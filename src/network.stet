@@ -89,3 +89,7 @@ pub fn Network.new(take layers: List<Layer>, take projections: List<Projection>)
 }
 
 pub fn Network.cell_count(self) -> Size { @starts.size - 1 }
+
+pub fn Network.find_layer(self, name: Str) -> Size? {
+  @layers.find_where(layer => layer.name == name)
+}

@@ -1,0 +1,69 @@
+import ./assembler { assemble }
+import ./wiring { read_network }
+
+fn eye(size: Str) -> Network {
+  read_network("layer eye {size} idle", assemble("program idle\nend"))
+}
+
+// How many spikes each cell gets, with a word for each tick.
+fn spikes(size: Str, text: Str) -> Text {
+  network = eye(size)
+  var stimulus = read_stimulus(text, network), frames = List<Text>()
+  for tick in 0..stimulus.ticks {
+    var counts = List.filled(network.cell_count(), 0)
+    stimulus.play(tick, network.layers, (cell, _) => { counts[cell] += 1 })
+    frames.push(counts.map(count => "{count}").join(""))
+  }
+
+  frames.join(" ")
+}
+
+test spikes {
+  "3x1", "ticks 2"                                  => "000 000"
+  "3x1", "ticks 6\nbox eye 2x9 at -2,-4 move 1,0"   => "000 100 110 011 001 000"
+  "1x3", "ticks 4\nbox eye 1x1 at 0,2 move 0,-1"    => "001 010 100 000"
+  "3x1", "ticks 6\nbox eye 1x1 move 1,0 every 2 from 1 until 5" => "000 100 100 010 010 000"
+  "3x1", "box eye 2x1 from 2\nbox eye 1x1\nticks 3" => "100 100 210"
+  "4x4", "ticks 1\ndisc eye 4"                      => "0110111111110110"
+}
+
+test "a disc covers the cells whose centers are inside it" {
+  diameter = each(1..=12)
+  radius = F64(diameter) / 2.0
+  var expected = ""
+  for cell in 0..144 {
+    (dx, dy) = (F64(cell % 12) + 0.5 - radius, F64(cell / 12) + 0.5 - radius)
+    expected.push(if dx * dx + dy * dy <= radius * radius { '1' } else { '0' })
+  }
+
+  expect spikes("12x12", "ticks 1\ndisc eye {diameter}") == expected
+}
+
+test "the largest and fastest shape, on the first tick and the last" {
+  network = eye("1x1")
+  text = "ticks 4294967295\ndisc eye 4194304 at -2097152,-2097152 move 4194304,-4194304 weight -7"
+  var stimulus = read_stimulus(text, network), weights = List<Level>()
+  for tick in [0, stimulus.ticks - 1] {
+    stimulus.play(tick, network.layers, (_, weight) => weights.push(weight))
+  }
+
+  expect weights == [-7]
+}
+
+fn mistake_in(text: Str) -> Text {
+  _ = read_stimulus(text, eye("1x1")) catch mistake { return "{mistake.line}: {mistake.message}" }
+  "none"
+}
+
+test mistake_in {
+  ""                          => "1: a line such as 'ticks 40' is needed"
+  "ticks 1\nticks 2"          => "2: 'ticks' was already given"
+  "ticks 0"                   => "1: a number of ticks is a whole number from 1 to 4294967295, not '0'"
+  "box eye"                   => "1: expected 'ticks N', 'box LAYER WIDTHxHEIGHT' or 'disc LAYER DIAMETER'"
+  "disc ear 1"                => "1: there's no layer named 'ear'"
+  "disc eye 1 at"             => "1: 'at' has no value after it"
+  "disc eye 1 from 1 from 2"  => "1: 'from' was already given"
+  "disc eye 1 speed 2"        => "1: expected at, move, every, from, until or weight, not 'speed'"
+  "disc eye 1 every 0"        => "1: a number of ticks is a whole number from 1 to 4294967295, not '0'"
+  "disc eye 1 from 3 until 3" => "1: 'until' has to be later than 'from'"
+}
