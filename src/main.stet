@@ -4,11 +4,21 @@ import io
 import system
 import ./assembler { assemble }
 import ./listing { listing }
+import ./report
 import ./source { Mistake }
+import ./stimulus { read_stimulus }
+import ./wiring { read_network }
 
 // Emulates a processor that runs a short program for each spiking cell.
 type Command =
+  | run(programs: cli.File, network: cli.File, stimulus: cli.File, RunOptions)  // play a stimulus
   | list(programs: cli.File)  // show the bytes of each program
+
+data RunOptions {
+  budget: Budget = 10_000,  // the instructions that fit in one tick
+}
+
+type Budget = Int where it >= 1
 
 Command is cli.Cli
 
@@ -22,6 +32,18 @@ fn parse_file<T: Owned>(file: cli.File, parse: fn(Str) -> T fails Mistake) -> T 
   }
 }
 
+fn run(
+  programs_file: cli.File,
+  network_file: cli.File,
+  stimulus_file: cli.File,
+  options: RunOptions,
+) {
+  programs = parse_file(programs_file, assemble)
+  network = parse_file(network_file, text => read_network(text, programs))
+  stimulus = parse_file(stimulus_file, text => read_stimulus(text, network))
+  io.with_stdout(write => report.run(network, stimulus, options.budget, write))
+}
+
 fn list(file: cli.File) {
   for name, program in parse_file(file, assemble) { io.write_stdout(listing(name, program)) }
 }
@@ -29,6 +51,7 @@ fn list(file: cli.File) {
 fn main() -> u8 {
   command = cli.read<Command>("neuron") catch e { return cli.report(e) }
   match command {
+    :run(programs, network, stimulus, options) => run(programs, network, stimulus, options)
     :list(programs) => list(programs)
   } catch e {
     return match e {

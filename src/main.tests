@@ -9,8 +9,19 @@ const cells = """
   end
   """
 
+const net = "layer eye 3x1 relay\nlayer out 1x1 relay\neye[x,y] out[0,0] 30 2"
+
+// The bar covers 1, 2, 2 and then 1 of the eye's cells, and it takes two to make `out` fire. So the
+// ticks run 2, 4, 5, 4, 2, 1 and 0 instructions.
+const bar = "ticks 7\nbox eye 2x1 at -1,0 move 1,0"
+
 fn with_tool(scene: fn()) {
-  scenarios.run(main, autostart: false, files: [("cells", cells)], scene)
+  scenarios.run(
+    main,
+    autostart: false,
+    files: [("cells", cells), ("net", net), ("bar", bar)],
+    scene,
+  )
 }
 
 test "list shows each instruction's bytes" with scenarios {
@@ -37,5 +48,45 @@ test "a file that can't be read" with scenarios {
   with_tool(() => {
     expect run_command("list x")
       == CommandResult { exit_code: 2, stderr: "neuron: \"x\": no such file or folder\n" }
+  })
+}
+
+test "a tick is reported if it goes over the budget, but not if it just meets it" with scenarios {
+  expected = """
+    tick 2 overloaded: 5 instructions, budget 4
+    eye: 6 spikes
+    out: 2 spikes
+    7 ticks, 10 cell runs, 18 instructions
+    1 tick overloaded: the busiest ran 5 instructions, budget 4
+
+    """
+  with_tool(() => {
+    expect run_command("run cells net bar --budget 4") == CommandResult { stdout: expected }
+  })
+}
+
+test "every overloaded tick is reported, from the first to the last" with scenarios {
+  ticks = each(1, 60, 61, 130)
+  with_tool(() => {
+    write_file("lamp", "ticks {ticks}\nbox eye 1x1")
+    output = run_command("run cells net lamp --budget 1").stdout
+    reported = output.lines().filter(line => line.starts_with("tick") and line.contains(":"))
+    expect reported.join("\n")
+      == List
+        .filled_by(
+          ticks,
+          tick => "tick {tick} overloaded: {if tick < 2 { 2 } else { 3 }} instructions, budget 1",
+        )
+        .join("\n")
+  })
+}
+
+test "run checks all its input before it prints anything" with scenarios {
+  with_tool(() => {
+    write_file("bad", "ticks 1\nbox ear 1x1")
+    expect run_command("run cells net bad")
+      == CommandResult { exit_code: 1, stderr: "neuron: bad:2: there's no layer named 'ear'\n" }
+    expect run_command("run cells bad bar").stderr.starts_with("neuron: bad:1: expected a layer")
+    expect run_command("run cells net bar --budget 0").exit_code == 2
   })
 }

@@ -17,11 +17,14 @@ pub type Processor {
   cells: List<Cell>,
   ring: Ring<Spike>,
   inbox: Inbox,
-  now: Tick = 0,
+  pub readonly now: Tick = 0,
+  pub readonly spike_counts: List<Int>,  // How many spikes each layer has fired.
 }
 
 // What happened on one tick. `fired` is in no particular order.
 pub data Activity { tick: Tick, fired: List<CellId> = [], runs: Int = 0, instructions: Int = 0 }
+
+pub fn Activity.exceeds(self, budget: Int) -> Bool { @instructions > budget }
 
 pub fn Processor.new(network: Network) -> Processor {
   var cells = List<Cell>()
@@ -31,6 +34,7 @@ pub fn Processor.new(network: Network) -> Processor {
     cells,
     ring: Ring(network.longest_delay),
     inbox: Inbox(network.cell_count()),
+    spike_counts: List.filled(network.layers.size, 0),
   }
 }
 
@@ -48,7 +52,10 @@ pub fn Processor.step(edit self) -> Activity {
     cell.last_run = @now
     activity.runs += 1
     activity.instructions += outcome.instructions
-    if outcome.fired { activity.fired.push(id) }
+    if outcome.fired {
+      activity.fired.push(id)
+      @spike_counts[cell.layer] += 1
+    }
   }
 
   for id in activity.fired {
