@@ -3,7 +3,9 @@ import cli
 import io
 import system
 import ./assembler { assemble }
+import ./chart { Chart, Style }
 import ./listing { listing }
+import ./network { Layer, Network }
 import ./report
 import ./source { Mistake }
 import ./stimulus { read_stimulus }
@@ -16,11 +18,14 @@ type Command =
 
 data RunOptions {
   budget: Budget = 10_000,  // the instructions that fit in one tick
+  chart: Style = :raster,   // a row for each cell, a picture of each tick, or no chart
+  show: List<Text>,         // chart only this layer
 }
 
 type Budget = Int where it >= 1
 
 Command is cli.Cli
+RunOptions is cli.Cli { chart as "--chart", show as "--show LAYER" }
 
 // A mistake in what the user supplied.
 type BadInput { message: Text }
@@ -41,7 +46,22 @@ fn run(
   programs = parse_file(programs_file, assemble)
   network = parse_file(network_file, text => read_network(text, programs))
   stimulus = parse_file(stimulus_file, text => read_stimulus(text, network))
-  io.with_stdout(write => report.run(network, stimulus, options.budget, write))
+  chart = Chart {
+    style: options.chart,
+    layers: shown_layers(network, options.show),
+    budget: options.budget,
+  }
+
+  io.with_stdout(write => report.run(network, stimulus, chart, write))
+}
+
+fn shown_layers(network: Network, names: [Text]) -> List<Layer> {
+  if names.is_empty() { return network.layers }
+  names.map(name => {
+    index = network.find_layer(name)
+      else fail BadInput { message: "--show: there's no layer named '{name}'" }
+    network.layers[index]
+  })
 }
 
 fn list(file: cli.File) {

@@ -61,15 +61,17 @@ test "a tick is reported if it goes over the budget, but not if it just meets it
 
     """
   with_tool(() => {
-    expect run_command("run cells net bar --budget 4") == CommandResult { stdout: expected }
+    expect run_command("run cells net bar --budget 4 --chart off")
+      == CommandResult { stdout: expected }
   })
 }
 
 test "every overloaded tick is reported, from the first to the last" with scenarios {
   ticks = each(1, 60, 61, 130)
+  style = each(Style.all)
   with_tool(() => {
     write_file("lamp", "ticks {ticks}\nbox eye 1x1")
-    output = run_command("run cells net lamp --budget 1").stdout
+    output = run_command("run cells net lamp --budget 1 --show out --chart {style.name}").stdout
     reported = output.lines().filter(line => line.starts_with("tick") and line.contains(":"))
     expect reported.join("\n")
       == List
@@ -88,5 +90,33 @@ test "run checks all its input before it prints anything" with scenarios {
       == CommandResult { exit_code: 1, stderr: "neuron: bad:2: there's no layer named 'ear'\n" }
     expect run_command("run cells bad bar").stderr.starts_with("neuron: bad:1: expected a layer")
     expect run_command("run cells net bar --budget 0").exit_code == 2
+  })
+}
+
+test "the default chart is a raster of every layer" with scenarios {
+  expected = """
+    tick        0
+    eye[0,0]    ||.....
+    eye[1,0]    .||....
+    eye[2,0]    ..||...
+    out[0,0]    ...||..
+
+    eye: 6 spikes
+    out: 2 spikes
+    7 ticks, 10 cell runs, 18 instructions
+    0 ticks overloaded: the busiest ran 5 instructions, budget 10,000
+
+    """
+  with_tool(() => {
+    expect run_command("run cells net bar") == CommandResult { stdout: expected }
+  })
+}
+
+test "--show chooses the layers" with scenarios {
+  with_tool(() => {
+    expect run_command("run cells net bar --show out").stdout
+      .starts_with("tick        0\nout[0,0]    ...||..\n\n")
+    expect run_command("run cells net bar --show ear")
+      == CommandResult { exit_code: 1, stderr: "neuron: --show: there's no layer named 'ear'\n" }
   })
 }

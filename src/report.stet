@@ -1,13 +1,14 @@
 // Plays a stimulus to a network, and writes what happens. It works a page of ticks at a time, so a
 // long run takes no more memory than a short one.
+import ./chart { Chart }
 import ./network { Network }
 import ./processor { Activity, Processor }
 import ./stimulus { Stimulus }
 
-pub fn run<E>(network: Network, take stimulus: Stimulus, budget: Int, write: fn([u8]) fails E) {
+pub fn run<E>(network: Network, take stimulus: Stimulus, chart: Chart, write: fn([u8]) fails E) {
   var processor = Processor(network), totals = Totals {}
   ticks = Int(stimulus.ticks)
-  page_size = 1
+  page_size = chart.page_size(ticks)
   for first in 0..ticks by page_size {
     var page = List<Activity>()
     for _ in first..min(first + page_size, ticks) {
@@ -19,8 +20,10 @@ pub fn run<E>(network: Network, take stimulus: Stimulus, budget: Int, write: fn(
       page.push(processor.step())
     }
 
-    overloads = overload_lines(page, budget)
+    chart.draw(page, write)
+    overloads = overload_lines(page, chart.budget)
     for line in overloads { write(line) }
+    if not overloads.is_empty() and chart.style != :off { write("\n") }
     totals.add(page, overloads.size)
   }
 
@@ -28,7 +31,7 @@ pub fn run<E>(network: Network, take stimulus: Stimulus, budget: Int, write: fn(
     write("{layer.name}: {processor.spike_counts[index].with_noun("spike")}\n")
   }
 
-  write(totals.summary(ticks, budget))
+  write(totals.summary(ticks, chart.budget))
 }
 
 fn overload_lines(page: [Activity], budget: Int) -> List<Text> {

@@ -1,0 +1,41 @@
+import ./assembler { assemble }
+import ./wiring { read_network }
+
+// The cells of eye are 0 to 5, and out is 6.
+fn drawn(style: Style) -> Text {
+  network = read_network("layer eye 3x2 idle\nlayer out 1x1 idle", assemble("program idle\nend"))
+  page = [
+    Activity { tick: 60, fired: [5, 0] },
+    Activity { tick: 61, fired: [6, 5], instructions: 10 },
+    Activity { tick: 62, instructions: 9 },
+  ]
+  var output = List<u8>()
+  Chart { style, layers: network.layers, budget: 9 }.draw(page, bytes => output.extend(bytes))
+  output.utf8_lossy()
+}
+
+test "a raster" {
+  expect drawn(:raster) == """
+    tick        60
+    eye[0,0]    |..
+    eye[2,1]    ||.
+    out[0,0]    .|.
+    overloaded   !
+
+
+    """
+}
+
+test "frames" {
+  expect drawn(:frames) == """
+    tick  60   61!  62
+    eye   #..  ...  ...
+          ..#  ..#  ...
+
+    out   .    #    .
+
+
+    """
+}
+
+test "no chart" { expect drawn(:off) == "" }
