@@ -1,0 +1,22 @@
+#!/bin/sh
+# Runs the built program on the examples, and checks that they detect what they say.
+set -eu
+examples=$(dirname "$0")/../examples
+
+expect_line() {
+  grep -qxF -- "$1" out || { echo "expected the line '$1' in:"; cat out; exit 1; }
+}
+
+"$PROGRAM" run "$examples/cells.asm" "$examples/edges.net" "$examples/ball.stim" --chart frames > out
+expect_line '      ..............  #.....#.......  ..#.....#.....  ....#.....#...  ......#.....#.'
+expect_line 'edge: 64 spikes'  # Four outlines of 16 cells.
+
+"$PROGRAM" run "$examples/cells.asm" "$examples/motion.net" "$examples/sweep.stim" --budget 30 > out
+expect_line 'rightward[0,0]  .......|...|...|........................................'
+expect_line 'leftward[0,0]   ...............................|...|...|................'
+expect_line 'tick 49 overloaded: 32 instructions, budget 30'
+expect_line 'tick 50 overloaded: 40 instructions, budget 30'
+expect_line '2 ticks overloaded: the busiest ran 40 instructions, budget 30'
+
+"$PROGRAM" list "$examples/cells.asm" > out
+expect_line '    3  58 00 00 04  add v in'
