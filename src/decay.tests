@@ -1,3 +1,8 @@
+fn Decay.after(self, level: Level, ticks: Tick) -> Level {
+  var decayer = Decayer()
+  decayer.after(self, level, ticks)
+}
+
 test "decay, worked by hand" {
   half = Decay.exponential(128)
   expect half.after(100, 0) == 100 and half.after(100, 3) == 12 and half.after(-100, 3) == -12
@@ -21,4 +26,18 @@ test "waking in the middle of a quiet spell changes nothing" (
   second: u8,
 ) {
   expect decay.after(decay.after(level, first), second) == decay.after(level, Tick(first) + second)
+}
+
+test "leaps agree with single ticks, whether they're new or remembered" {
+  var decayer = Decayer()
+  start: Level = each(-32_768, 32_767)
+  for rate in [1, 2, 9] {
+    var level = Int(start)
+    for ticks in 0..1500 {
+      expect decayer.after(:exponential(Rate(rate)), start, Tick(ticks)) == level
+      level = level * (256 - rate) / 256
+    }
+
+    expect level == 0
+  }
 }

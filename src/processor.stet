@@ -1,5 +1,6 @@
 // Runs a network a tick at a time. It only touches the spikes that are due and the cells they
 // reach.
+import ./decay { Decayer }
 import ./inbox { Inbox }
 import ./level { Level, Tick }
 import ./network { CellId, Network }
@@ -17,6 +18,7 @@ pub type Processor {
   cells: List<Cell>,
   ring: Ring<Spike>,
   inbox: Inbox,
+  decayer: Decayer,
   pub readonly now: Tick = 0,
   pub readonly spike_counts: List<Int>,  // How many spikes each layer has fired.
 }
@@ -34,6 +36,7 @@ pub fn Processor.new(network: Network) -> Processor {
     cells,
     ring: Ring(network.longest_delay),
     inbox: Inbox(network.cell_count()),
+    decayer: Decayer(),
     spike_counts: List.filled(network.layers.size, 0),
   }
 }
@@ -47,8 +50,8 @@ pub fn Processor.step(edit self) -> Activity {
   var activity = Activity { tick: @now }
   while @inbox.pop() is some((id, input)) {
     edit cell = @cells[id]
-    outcome =
-      @network.layers[cell.layer].program.run(edit cell.registers, input, @now - cell.last_run)
+    program = @network.layers[cell.layer].program
+    outcome = program.run(edit cell.registers, input, @now - cell.last_run, edit @decayer)
     cell.last_run = @now
     activity.runs += 1
     activity.instructions += outcome.instructions

@@ -1,5 +1,5 @@
 // Loads a cell's byte program, and runs it.
-import ./decay { Decay }
+import ./decay { Decay, Decayer }
 import ./instruction { Instruction, Register, decode, instruction_bytes }
 import ./level { Level, Tick, clamped }
 
@@ -58,13 +58,19 @@ pub data Outcome { fired: Bool, instructions: Int }
 
 // `input` is the sum of the spikes that woke the cell, and `elapsed` is the ticks since it last
 // ran.
-pub inline fn Program.run(self, edit kept: Registers, input: Int, elapsed: Tick) -> Outcome {
+pub inline fn Program.run(
+  self,
+  edit kept: Registers,
+  input: Int,
+  elapsed: Tick,
+  edit decayer: Decayer,
+) -> Outcome {
   claim terminates
   claim result.instructions <= max(@code.size, @decays.size)
 
   var registers = [kept[0], kept[1], kept[2], kept[3], clamped(input)]
   for (register, decay) in @decays {
-    registers[Int(register)] = decay.after(registers[Int(register)], elapsed)
+    registers[Int(register)] = decayer.after(decay, registers[Int(register)], elapsed)
   }
 
   var next = @decays.size, instructions = @decays.size, fired = false

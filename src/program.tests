@@ -8,12 +8,17 @@ fn on_v(op: Op, number: Level, skip: u8 = 0) -> Instruction {
   Instruction { op, operand: :number(number), skip }
 }
 
+fn Program.run_alone(self, edit registers: Registers, input: Int, elapsed: Tick) -> Outcome {
+  var decayer = Decayer()
+  @run(edit registers, input, elapsed, edit decayer)
+}
+
 const fire = Instruction { op: :fire }
 const add_input = Instruction { op: :add, operand: :register(:input) }
 
 fn calculate(op: Op, v: Level, operand: Level) -> Level {
   var registers: Registers = [v, 0, 0, 0]
-  _ = program_of([on_v(op, operand)]).run(edit registers, 0, 1)
+  _ = program_of([on_v(op, operand)]).run_alone(edit registers, 0, 1)
   registers[0]
 }
 
@@ -31,7 +36,7 @@ test calculate {
 
 fn jumps(op: Op, v: Level, threshold: Level) -> Bool {
   var registers: Registers = [v, 0, 0, 0]
-  not program_of([on_v(op, threshold, skip: 1), fire]).run(edit registers, 0, 1).fired
+  not program_of([on_v(op, threshold, skip: 1), fire]).run_alone(edit registers, 0, 1).fired
 }
 
 test jumps {
@@ -45,9 +50,9 @@ test "a leaky cell fires only if its spikes come close together" {
   program =
     program_of([on_v(:decay, 128), add_input, on_v(:below, 100, skip: 2), fire, on_v(:set, 0)])
   var registers: Registers = [0; 4]
-  expect program.run(edit registers, 80, 1) == Outcome { fired: false, instructions: 3 }
-  expect not program.run(edit registers, 80, 3).fired and registers[0] == 90
-  expect program.run(edit registers, 80, 1) == Outcome { fired: true, instructions: 5 }
+  expect program.run_alone(edit registers, 80, 1) == Outcome { fired: false, instructions: 3 }
+  expect not program.run_alone(edit registers, 80, 3).fired and registers[0] == 90
+  expect program.run_alone(edit registers, 80, 1) == Outcome { fired: true, instructions: 5 }
   expect registers[0] == 0
 }
 
