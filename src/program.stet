@@ -12,6 +12,7 @@ pub type Registers = [Level; 4]
 // Decays can only be at the start of a program, so each is run every time, before anything can see
 // its register. That's what lets them make up for the ticks on which the program didn't run.
 pub type Program { decays: List<(Register, Decay)>, pub readonly code: List<Instruction> }
+  claim @decays.size <= @code.size
 
 pub table Flaw  | message: Str {
   invalid       | "these bytes aren't an instruction"
@@ -66,7 +67,9 @@ pub inline fn Program.run(
   edit decayer: Decayer,
 ) -> Outcome {
   claim terminates
-  claim result.instructions <= max(@code.size, @decays.size)
+
+  // A run is never free, and never costs more than the program's length.
+  claim min(@code.size, 1) <= result.instructions <= @code.size
 
   var registers = [kept[0], kept[1], kept[2], kept[3], clamped(input)]
   for (register, decay) in @decays {
