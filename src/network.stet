@@ -55,6 +55,7 @@ pub data Connection { target: CellId, weight: Level, delay: Delay }
 // The connections that leave a cell are at `starts[cell]..starts[cell + 1]`, shortest delay first.
 pub type Network {
   pub readonly layers: List<Layer>,
+  layer_by_name: Map<Text, Size>,
   pub readonly starts: List<u32>,
   pub readonly connections: List<Connection>,
   pub readonly longest_delay: Delay,
@@ -85,11 +86,18 @@ pub fn Network.new(take layers: List<Layer>, take projections: List<Projection>)
     })
   }
 
-  Network { layers, starts, connections, longest_delay: projections.last()?.delay else 1 }
+  var layer_by_name = Map<Text, Size>()
+  for index, layer in layers { layer_by_name[layer.name] = index }
+
+  Network {
+    layers,
+    layer_by_name,
+    starts,
+    connections,
+    longest_delay: projections.last()?.delay else 1,
+  }
 }
 
 pub fn Network.cell_count(self) -> Size { @starts.size - 1 }
 
-pub fn Network.find_layer(self, name: Str) -> Size? {
-  @layers.find_where(layer => layer.name == name)
-}
+pub fn Network.find_layer(self, name: Str) -> Size? { @layer_by_name.get(name) }

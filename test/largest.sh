@@ -1,0 +1,34 @@
+#!/bin/sh
+# Runs the built program at the processor's limits. Work for quiet cells, or a search through all
+# the layers or shapes, would turn these seconds into hours.
+set -eu
+
+run() { timeout 120 "$PROGRAM" run cells net stimulus --chart off > out; }
+
+expect_line() {
+  grep -qxF -- "$1" out || { echo "expected the line '$1' in:"; tail out; exit 1; }
+}
+
+printf 'program relay\ndecay v 1\nadd v in\nfire\nend\n' > cells
+
+# Every cell and every connection that the processor has.
+echo 'layer eye 2048x2048 relay' > net
+for delay in 1 1 1 1 1 1 1 1 1 1 1 1 1 1 1 65535; do echo "eye[x,y] eye[x,y] 32767 $delay"; done >> net
+printf 'ticks 2\nbox eye 2048x2048 until 1\n' > stimulus
+run
+expect_line 'tick 1 overloaded: 12,582,912 instructions, budget 10,000'
+expect_line 'eye: 8,388,608 spikes'
+
+# One spike goes round a loop for ten million ticks, among four million quiet cells.
+printf 'layer eye 2048x2048 relay\neye[0,0] eye[0,0] 32767 1000\n' > net
+printf 'ticks 10000000\nbox eye 1x1 until 1\n' > stimulus
+run
+expect_line '10,000,000 ticks, 10,000 cell runs, 30,000 instructions'
+
+# Long files, with a layer, a row and a shape for each of 200,000 cells.
+seq 200000 | awk '{ print "layer n" $1 " 1x1 relay"; if ($1 > 1) print "n" $1 "[0,0] n1[0,0] 1 1" }' > net
+seq 200000 | awk '{ print "box n" $1 " 1x1 from " $1 " until " $1 + 1 }' > stimulus
+echo 'ticks 200002' >> stimulus
+run
+expect_line 'n1: 200,000 spikes'
+expect_line 'n200000: 1 spike'
