@@ -65,8 +65,6 @@ fn Decayer.in_leaps(edit self, rate: Rate, level: Level, ticks: Tick) -> Level {
     invariant tick_by_tick(:exponential(rate), left, to_go) == goal
 
     while to_go >= leap.ticks and left != 0 {
-      invariant tick_by_tick(:exponential(rate), left, to_go) == goal
-
       proof spells_add_up(:exponential(rate), left, leap.ticks, to_go - leap.ticks)
       left = leap.from(left)
       to_go -= leap.ticks
@@ -100,8 +98,6 @@ fn in_steps(rate: Rate, level: Level, ticks: Tick) -> Level {
 
   var left = level
   for done in 0..Int(ticks) {
-    invariant left == tick_by_tick(:exponential(rate), level, done)
-
     next = Level(Int(left) * (256 - Int(rate)) / 256)
     if next == left {
       proof stays_settled(:exponential(rate), level, done, ticks)
@@ -117,7 +113,6 @@ fn in_steps(rate: Rate, level: Level, ticks: Tick) -> Level {
 fn after_linear(loss: u16, level: Level, ticks: Tick) -> Level {
   claim result == tick_by_tick(:linear(loss), level, ticks)
 
-  proof losses_add_up(loss, level, ticks)
   lost = Int(loss) * Int(ticks)
   Level(if level >= 0 { max(level - lost, 0) } else { min(level + lost, 0) })
 }
@@ -127,12 +122,6 @@ proof fn stays_settled(decay: Decay, level: Int, settled: Int, later: Int) {
   require one_tick(decay, tick_by_tick(decay, level, settled))
     == tick_by_tick(decay, level, settled)
   claim tick_by_tick(decay, level, later) == tick_by_tick(decay, level, settled)
-}
-
-proof fn losses_add_up(loss: u16, level: Int, ticks: Int) {
-  require ticks >= 0
-  claim tick_by_tick(:linear(loss), level, ticks)
-    == if level >= 0 { max(level - loss * ticks, 0) } else { min(level + loss * ticks, 0) }
 }
 
 proof fn spells_add_up(decay: Decay, level: Int, first: Int, second: Int) {

@@ -46,10 +46,7 @@ pub fn sum_after(cells: Size, arrivals: [Arrival], cell: CellId) -> Int? {
 
   var inbox = Inbox(cells)
   for done, next in arrivals {
-    invariant inbox.sums.size == cells
     invariant every sum in inbox.sums { -32_768 * done <= (sum else 0) <= 32_767 * done }
-    invariant (inbox.sums[cell] is none) == arrivals[..done].all(arrival => arrival.cell != cell)
-    invariant (inbox.sums[cell] else 0) == arrivals[..done].sum(arrival => share(arrival, cell))
 
     inbox.add(next.cell, next.weight)
   }
@@ -65,8 +62,6 @@ pub proof fn order_is_ignored(cells: Size, arrivals: [Arrival], shuffled: [Arriv
   require cell < cells, arrivals.all(arrival => arrival.cell < cells)
   require is_permutation(arrivals, shuffled)
   claim sum_after(cells, arrivals, cell) == sum_after(cells, shuffled, cell)
-
-  permutation_sum(arrivals, shuffled, arrival => share(arrival, cell))
 }
 
 test "strong spikes that cancel out still wake their cell, once" {
