@@ -34,6 +34,8 @@ test mistake_in {
   "\nprogram p"               => "2: this program has no 'end'"
   "program p\nprogram q\nend" => "1: this program has no 'end'"
   "program p\nend\nprogram p" => "3: there's already a program named 'p'"
+  "program a-b"               => "1: a name is a letter and then letters, digits or _, not 'a-b'"
+  "program a_1\nend"          => "none"
   "program 2"                 => "1: a name is a letter and then letters, digits or _, not '2'"
 }
 

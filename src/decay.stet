@@ -2,8 +2,10 @@
 // catch up on all the ticks that it missed.
 import ./level { Level, Tick, min_level }
 
+const max_rate = 256
+
 // The share of a level that's lost on each tick, in 256ths.
-pub type Rate = u16 where it <= 256
+pub type Rate = u16 where it <= max_rate
 
 pub type Decay =
   | exponential(Rate)
@@ -29,6 +31,7 @@ pub spec fn tick_by_tick(decay: Decay, level: Int, ticks: Int) -> Int {
 // Exponential decay rounds on each tick, so no power of the rate gives the same answer. To cross a
 // quiet spell without going through its ticks, this remembers where leaps of a few lengths end.
 pub type Decayer { leaps_by_rate: List<List<Leap>> }
+  claim @leaps_by_rate.size == max_rate + 1
   claim every rate, leaps in @leaps_by_rate {
     every leap in leaps { leap.rate == rate }
   }
@@ -38,7 +41,7 @@ const long_leap = 128
 const short_leap = 16
 
 pub fn Decayer.new() -> Decayer {
-  Decayer { leaps_by_rate: List.filled_by(257, rate => leaps_for(Rate(rate))) }
+  Decayer { leaps_by_rate: List.filled_by(max_rate + 1, rate => leaps_for(Rate(rate))) }
 }
 
 fn leaps_for(rate: Rate) -> List<Leap> {
