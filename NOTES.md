@@ -13,3 +13,14 @@
 5. A cell runs once on each tick when a spike reaches it, and costs nothing on any other.
 6. A sum that's too large stops at the register's limit, and never wraps round to the other sign.
 7. No cell's program can hang or crash the emulator, and a mistake in a file is reported with its line.
+
+## Other rules
+- A cell runs if any spike reaches it, even if the weights add up to 0.
+- A cell spikes at most once on a tick, however many `fire` instructions it runs. Each still costs 1.
+- Rows that connect the same two cells all count, and so do shapes that overlap.
+- Layers don't wrap round at their edges. A row that connects nothing at all is a mistake.
+- A layer has to be declared above the rows that name it.
+- Names of programs, labels and layers are ASCII: a letter, and then letters, digits or `_`. Case matters.
+- Spikes that are still on their way when the run ends are dropped.
+- `--show` only changes the chart. The budget and the totals cover every layer.
+- All three files are checked before anything is printed, and only the first mistake is reported. A missing `ticks` line is reported at line 1.

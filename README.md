@@ -1,3 +1,161 @@
 # Programmable Neuron Processor
 
-An emulator for an event-driven processor that runs a short byte program for each spiking cell.
+An emulator for an invented, event-driven processor, for building edge and motion detectors from
+model nerve cells. Each cell runs a short byte program whenever spikes reach it. You supply the
+programs, a table of connections and a moving stimulus, and it prints spike charts and the ticks
+that went over the instruction budget.
+
+## Try it
+
+    stet build -o tmp/neuron
+    cd examples
+    ../tmp/neuron run cells.asm edges.net ball.stim --chart frames --show edge
+
+```
+tick  0               1               2               3               4
+edge  ..............  ..............  ..............  ..............  ..............
+      ..............  ..###.........  ....###.......  ......###.....  ........###...
+      ..............  .#...#........  ...#...#......  .....#...#....  .......#...#..
+      ..............  #.....#.......  ..#.....#.....  ....#.....#...  ......#.....#.
+      ..............  #.....#.......  ..#.....#.....  ....#.....#...  ......#.....#.
+      ..............  #.....#.......  ..#.....#.....  ....#.....#...  ......#.....#.
+      ..............  .#...#........  ...#...#......  .....#...#....  .......#...#..
+      ..............  ..###.........  ....###.......  ......###.....  ........###...
+      ..............  ..............  ..............  ..............  ..............
+```
+
+In the next one, a bar moves right and then left, and then the whole eye flashes.
+
+    ../tmp/neuron run cells.asm motion.net sweep.stim --show rightward --show leftward --budget 30
+
+```
+tick            0         10        20        30        40        50
+rightward[0,0]  .......|...|...|........................................
+leftward[0,0]   ...............................|...|...|................
+overloaded                                                       !!
+
+tick 49 overloaded: 32 instructions, budget 30
+tick 50 overloaded: 40 instructions, budget 30
+```
+
+Each run ends with its totals. `../tmp/neuron list cells.asm` shows the programs' bytes.
+
+| Option | Meaning |
+|-|-|
+| `--budget N` | The instructions that fit in one tick, over all cells. It's 10,000 by default |
+| `--chart raster` | The default: 60 ticks at a time, with a row for each cell that fired in them |
+| `--chart frames` | A picture of each layer on each tick, with `!` after an overloaded tick |
+| `--chart off` | Only the overloaded ticks and the totals |
+| `--show LAYER` | Chart only this layer. It can be repeated |
+
+The exit code is 1 for a mistake in a file or a layer's name, and 2 for a bad option or a failure to
+read or write. An overloaded tick isn't an error.
+
+## The processor
+
+On each tick, from 0, it adds up the spikes that arrive at each cell, and then runs those cells'
+programs, once each. Other cells aren't touched. A cell that fires puts its spike in a ring of
+future ticks. Each instruction that runs costs 1. An overloaded tick is reported, but still runs to
+its end.
+
+It has room for 4,194,304 cells and 67,108,864 connections, and a 32-bit clock. In all three kinds
+of file, `#` starts a comment.
+
+### Programs
+
+```
+program leaky
+  decay v 32         # lose 32/256 of v on each tick
+  add v in
+  below v 100 done
+  fire
+  set v 0
+done:
+end
+```
+
+A cell has four registers, `v`, `a`, `b` and `c`, which start at 0 and are kept between runs. A
+fifth, `in`, starts each run as the sum of the tick's spikes, which is clamped only after they've all
+been added. Registers hold -32768 to 32767, and every result is clamped to that range.
+
+Here R is a register, X is a register or a number, and N is a number.
+
+| Opcode | Instruction | Effect |
+|-|-|-|
+| 0 | `halt` | Ends this run, as reaching `end` does for free |
+| 1 | `fire` | The cell spikes on this tick |
+| 2 | `decay R N` | R loses N/256 of itself on every tick, rounding toward 0. N is 0 to 256 |
+| 3 | `leak R N` | R moves N closer to 0 on every tick, and stops there. N is 0 to 32767 |
+| 4 | `set R X` | R = X |
+| 5, 6 | `add R X`, `sub R X` | R = R + X, or R - X |
+| 7 | `scale R X` | R = R × X / 256, rounding toward 0 |
+| 8, 9 | `min R X`, `max R X` | R = the smaller, or the larger |
+| a, b | `below R X LABEL`, `atleast R X LABEL` | Jumps if R < X, or if R ≥ X |
+| c | `jump LABEL` | Jumps |
+
+`decay` and `leak` catch up on all the ticks since the cell last ran, and cost 1 however many those
+were. They have to come first in a program, with at most one for each of `v`, `a`, `b` and `c`. Jumps
+only go forward, and a program has at most 256 instructions.
+
+An instruction is four bytes, laid out as the top of [src/instruction.stet](src/instruction.stet)
+says. You can also write one by hand: `bytes 58 00 00 04` is `add v in`.
+
+### Network
+
+```
+layer eye   8x4 leaky      # a name, a width and height, and a program
+layer edge  8x4 leaky
+layer total 1x1 leaky
+
+# from      to          weight  delay
+eye[x,y]    edge[x,y]    100    1
+eye[x+1,y]  edge[x,y]   -100    1
+edge[x,y]   total[0,0]    10    3
+```
+
+A row stands for every `x` and `y` that put both ends inside their layers, so it can connect one cell
+to one, one to many, many to one, or each to its neighbor. `[0,0]` is the top left. A weight is -32768
+to 32767, and a delay is 1 to 65535 ticks.
+
+### Stimulus
+
+```
+ticks 40
+box  eye 2x4 at -2,0 move 1,0 every 2
+disc eye 3   at 5,0 from 25 until 30 weight 60
+```
+
+`ticks` is the length of the run. On each tick, each shape sends a spike to each cell that it covers.
+After the layer and the size, these settings can come in any order:
+
+| Setting | Meaning | Default |
+|-|-|-|
+| `at X,Y` | Its top left corner when it appears, which can be outside the layer | 0,0 |
+| `move X,Y` | How far it moves each time | 0,0 |
+| `every N` | The ticks between moves | 1 |
+| `from T`, `until T` | The tick on which it appears, and the first on which it's gone | The whole run |
+| `weight W` | The weight of its spikes | 100 |
+
+## What's proved and what's tested
+
+Proved, for every input:
+- **Order doesn't matter.** A cell's sum is the exact total of the spikes that were delivered to it,
+  in any order. The cells that are queued to run are just those that got a spike, once each.
+- **Catching up on decay gives exactly what decaying tick by tick does,** and never strengthens a
+  value or takes it past zero.
+- **Each tick whose count is over the budget gets a line for the report,** and no other tick does.
+  Counting exactly, and wording and printing that line, are only tested.
+- **The ring** gives back what's put in it once, after exactly the delay that was asked for.
+- **Clamping** leaves a number that fits alone, and stops any other at the nearest limit.
+- **A cell's program can't loop forever,** and a run costs at most the program's length.
+- A valid instruction's bytes decode to that instruction, and no bytes can crash the decoder.
+
+Only tested:
+- How those parts are joined: that a cell catches up on the right number of ticks, that a spike
+  crosses the right connections at the right delays, and what each instruction does. Random programs
+  and networks are compared with a slow model that decays every cell on every tick.
+- Reading the three files and reporting their mistakes, the shapes, and the charts.
+- That quiet cells take no time, and that the largest network runs. A busy network of four million
+  cells ran about 30 million programs a second on one core. With every connection in use and every
+  cell firing, a tick took over a second, and 20 ticks took 1.6 GB. Each spike that's still on its way
+  takes 8 bytes, so long delays in a busy network need more.
