@@ -13,6 +13,9 @@ pub type Registers = [Level; 4]
 // its register. That's what lets them make up for the ticks on which the program didn't run.
 pub type Program { decays: List<(Register, Decay)>, pub readonly code: List<Instruction> }
   claim @decays.size <= @code.size
+  claim every position, instruction in @code {
+    (instruction.op is :decay | :leak) == (position < @decays.size)
+  }
 
 pub table Flaw  | message: Str {
   invalid       | "these bytes aren't an instruction"
@@ -26,6 +29,8 @@ pub table Flaw  | message: Str {
 pub data Refused { position: Size, flaw: Flaw }
 
 pub fn load(words: [[u8; instruction_bytes]]) -> Program fails Refused {
+  claim never panics
+
   if words.size > max_instructions { fail Refused { position: max_instructions, flaw: :too_long } }
   var program = Program { decays: [], code: [] }
   for position, word in words {
@@ -67,6 +72,7 @@ pub inline fn Program.run(
   edit decayer: Decayer,
 ) -> Outcome {
   claim terminates
+  claim never panics
 
   // A run is never free, and never costs more than the program's length.
   claim min(@code.size, 1) <= result.instructions <= @code.size
