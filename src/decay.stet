@@ -24,6 +24,7 @@ pub spec fn one_tick(decay: Decay, level: Int) -> Int {
 
 pub spec fn tick_by_tick(decay: Decay, level: Int, ticks: Int) -> Int {
   claim if level >= 0 { 0 <= result <= level } else { level <= result <= 0 }
+  claim if decay == :linear(0) { result == level }
 
   if ticks <= 0 { level } else { one_tick(decay, tick_by_tick(decay, level, ticks - 1)) }
 }

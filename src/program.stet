@@ -1,7 +1,8 @@
 // Loads a cell's byte program, and runs it.
-import ./decay { Decay, Decayer }
+import ./decay { Decay, Decayer, tick_by_tick }
 import ./instruction { Instruction, Register, decode, instruction_bytes }
 import ./level { Level, Tick, clamped }
+import ./semantics { Run, decay_for, decayed, decays_only_cost, run_from, run_of }
 
 // So that a jump's one byte can reach any later instruction.
 pub const max_instructions = 256
@@ -15,6 +16,15 @@ pub type Program { decays: List<(Register, Decay)>, pub readonly code: List<Inst
   claim @decays.size <= @code.size
   claim every position, instruction in @code {
     (instruction.op is :decay | :leak) == (position < @decays.size)
+  }
+  // `decays` has just what those instructions say, and no register twice.
+  claim every position, (register, decay) in @decays {
+    register == @code[position].register
+      and register != :input
+      and decay == decay_for(@code, register)
+  }
+  claim every later in 0..@decays.size {
+    every earlier in 0..later { @decays[earlier].0 != @decays[later].0 }
   }
 
 pub table Flaw  | message: Str {
@@ -74,16 +84,23 @@ pub inline fn Program.run(
   claim terminates
   claim never panics
 
+  // It decays each register by all of `elapsed`, and then does and counts just what the code says.
+  spec meant = run_of(@code, decayed(@code, old kept, elapsed), input)
+  claim kept == meant.kept()
+  claim result.fired == meant.fired and result.instructions == meant.instructions
+
   // A run is never free, and never costs more than the program's length.
   claim min(@code.size, 1) <= result.instructions <= @code.size
 
   var registers = [kept[0], kept[1], kept[2], kept[3], clamped(input)]
-  for (register, decay) in @decays {
-    registers[Int(register)] = decayer.after(decay, registers[Int(register)], elapsed)
-  }
+  @catch_up(edit registers, elapsed, edit decayer)
+  prove run_from(@code, 0, Run { registers, fired: false, instructions: 0 }) == meant
+  proof decays_only_cost(@code, @decays.size, registers)
 
   var next = @decays.size, instructions = @decays.size, fired = false
   while next < @code.size {
+    invariant run_from(@code, next, Run { registers, fired, instructions }) == meant
+
     instruction = @code[next]
     next += 1
     instructions += 1
@@ -111,4 +128,28 @@ pub inline fn Program.run(
 
   kept = [registers[0], registers[1], registers[2], registers[3]]
   Outcome { fired, instructions }
+}
+
+inline fn Program.catch_up(self, edit registers: [Level; 5], elapsed: Tick, edit decayer: Decayer) {
+  claim every each: Register {
+    registers[Int(each)]
+      == tick_by_tick(decay_for(@code, each), (old registers)[Int(each)], elapsed)
+  }
+
+  for done, (register, decay) in @decays {
+    invariant every each: Register {
+      registers[Int(each)]
+        == if @decays[..done].any(entry => entry.0 == each) {
+          tick_by_tick(decay_for(@code, each), (old registers)[Int(each)], elapsed)
+        } else {
+          (old registers)[Int(each)]
+        }
+    }
+
+    registers[Int(register)] = decayer.after(decay, registers[Int(register)], elapsed)
+  }
+
+  prove every each: Register {
+    if not @decays.any(entry => entry.0 == each) { decay_for(@code, each) == :linear(0) }
+  }
 }

@@ -56,6 +56,38 @@ test "a leaky cell fires only if its spikes come close together" {
   expect registers[0] == 0
 }
 
+test "each register catches up on the whole spell, by its own decay" {
+  program = program_of([
+    Instruction { op: :leak, register: :c, operand: :number(3) },
+    Instruction { op: :decay, register: :a, operand: :number(1) },
+    on_v(:leak, 1),
+  ])
+  for (elapsed, expected) in [
+    (0, [30_000, 256, 7, -30_000]),
+    (255, [29_745, 1, 7, -29_235]),
+    (256, [29_744, 0, 7, -29_232]),
+    (29_999, [1, 0, 7, 0]),
+    (65_536, [0, 0, 7, 0]),
+  ] {
+    var registers: Registers = [30_000, 256, 7, -30_000]
+    expect program.run_alone(edit registers, 0, Tick(elapsed)).instructions == 3
+    expect registers.map(level => Int(level)) == expected
+  }
+}
+
+fn input_seen(sum: Int) -> Level {
+  var registers: Registers = [0; 4]
+  _ = program_of([add_input]).run_alone(edit registers, sum, 1)
+  registers[0]
+}
+
+test input_seen {
+  -5      => -5
+  32_768  => 32_767
+  -32_769 => -32_768
+  1 << 40 => 32_767
+}
+
 test "programs that are refused" {
   expect program_of([add_input, on_v(:decay, 1)]) fails Refused { position: 1, flaw: :late_decay }
   expect program_of([on_v(:leak, 1), on_v(:decay, 1)]) fails Refused {
