@@ -1,4 +1,6 @@
 // The cells, and the connections between them, laid out as the processor reads them.
+part proofs/network
+
 import ./level { Level }
 import ./program { Program }
 
@@ -37,20 +39,80 @@ pub data Projection { source: Size, target: Size, x: Axis, y: Axis, weight: Leve
 
 pub fn Projection.size(self) -> Int { @x.count * @y.count }
 
-fn Projection.each_pair(self, layers: [Layer], visit: fn(CellId, CellId)) {
+// `visited` lets a caller's invariant say which connections it has been given so far.
+fn Projection.each_pair(
+  self,
+  layers: [Layer],
+  edit visited: ProofOnly<List<Link>>,
+  visit: fn(CellId, CellId),
+) {
   source = layers[@source]
   target = layers[@target]
+  spec earlier: List<Link> = visited
   for row in 0..@y.count {
+    invariant visited
+      == earlier + range_list(0, row).flat_map(each => @row_links(layers, each, @x.count))
+
+    spec above: List<Link> = visited
     for column in 0..@x.count {
+      invariant visited == above + @row_links(layers, row, column)
+
       visit(
         source.cell_at(@x.source.at(column), @y.source.at(row)),
         target.cell_at(@x.target.at(column), @y.target.at(row)),
       )
+      visited = proof_only(visited + [@link(layers, row, column)])
     }
   }
 }
 
+// One of the connections that a row of the table stands for.
+pub spec data Link { source: Int, target: Int, weight: Level, delay: Delay }
+
+pub spec fn Projection.links(self, layers: [Layer]) -> [Link] {
+  claim every link in result { link.delay == @delay }
+
+  range_list(0, @y.count).flat_map(row => @row_links(layers, row, @x.count))
+}
+
+spec fn Projection.row_links(self, layers: [Layer], row: Int, columns: Int) -> [Link] {
+  range_list(0, columns).map(column => @link(layers, row, column))
+}
+
+spec fn Projection.link(self, layers: [Layer], row: Int, column: Int) -> Link {
+  Link {
+    source: cell_number(layers, @source, @x.source, @y.source, row, column),
+    target: cell_number(layers, @target, @x.target, @y.target, row, column),
+    weight: @weight,
+    delay: @delay,
+  }
+}
+
+spec fn cell_number(
+  layers: [Layer],
+  index: Int,
+  x: Series,
+  y: Series,
+  row: Int,
+  column: Int,
+) -> Int {
+  layer = layers.get(index) else return -1
+  layer.first + (y.start + y.step * row) * layer.width + x.start + x.step * column
+}
+
+pub spec fn links_of(layers: [Layer], projections: [Projection]) -> [Link] {
+  projections.flat_map(projection => projection.links(layers))
+}
+
+pub spec fn leaving(links: [Link], cell: Int) -> [Link] {
+  links.filter(link => link.source == cell)
+}
+
 pub data Connection { target: CellId, weight: Level, delay: Delay }
+
+spec fn Connection.from(self, source: Int) -> Link {
+  Link { source, target: @target, weight: @weight, delay: @delay }
+}
 
 // The connections that leave a cell are at `starts[cell]..starts[cell + 1]`, shortest delay first.
 pub type Network {
@@ -60,30 +122,42 @@ pub type Network {
   pub readonly connections: List<Connection>,
   pub readonly longest_delay: Delay,
 }
+  claim @starts.size >= 1 and @starts[0] == 0 and @starts[@starts.size - 1] == @connections.size
+  claim is_rising(@starts)
+  claim every cell in 0..@starts.size - 1 {
+    every later in Int(@starts[cell])..@starts[cell + 1] {
+      every earlier in Int(@starts[cell])..later {
+        @connections[earlier].delay <= @connections[later].delay
+      }
+    }
+  }
+  claim every connection in @connections { connection.delay <= @longest_delay }
 
 // Groups the connections by their source with a counting sort, which keeps the order of the delays.
 pub fn Network.new(take layers: List<Layer>, take projections: List<Projection>) -> Network {
-  projections.sort_by_int(projection => projection.delay)
-  cells = layers.sum(layer => layer.size())
-  var starts = List.filled(cells + 1, u32(0))
-  for projection in projections {
-    projection.each_pair(layers, (source, _) => { starts[source + 1] += 1 })
+  // Each cell gets all the connections that the table's rows give it, and no others.
+  claim every cell in 0..result.cell_count() {
+    is_permutation(result.links_from(cell), leaving(links_of(old layers, old projections), cell))
   }
 
-  for cell in 0..cells { starts[cell + 1] += starts[cell] }
+  projections.sort_by_int(projection => projection.delay)
+  starts = find_starts(layers, projections)
+  connections = place_connections(layers, projections, starts)
+  proof same_rows_same_links(layers, projections, old projections)
+  spec links = links_of(layers, projections)
+  prove every cell in 0..starts.size - 1 { is_by_delay(leaving(links, cell)) } by {
+    delays_stay_sorted(layers, projections, cell)
+  }
 
-  var next_free = copy starts
-  var connections = List.filled(starts[cells], Connection { target: 0, weight: 0, delay: 1 })
-  for projection in projections {
-    projection.each_pair(layers, (source, target) => {
-      connections[next_free[source]] = Connection {
-        target,
-        weight: projection.weight,
-        delay: projection.delay,
-      }
+  prove every cell in 0..starts.size - 1 {
+    connections[starts[cell]..starts[cell + 1]].map(connection => connection.from(cell))
+      == leaving(links, cell)
+  }
 
-      next_free[source] += 1
-    })
+  prove every index in 0..connections.size {
+    connections[index].delay <= (projections.last()?.delay else 1)
+  } by {
+    delays_stay_sorted(layers, projections, owner(starts, index))
   }
 
   var layer_by_name = Map<Text, Size>()
@@ -98,6 +172,87 @@ pub fn Network.new(take layers: List<Layer>, take projections: List<Projection>)
   }
 }
 
+fn find_starts(layers: [Layer], projections: [Projection]) -> List<u32> {
+  claim makes_room(result, links_of(layers, projections)) and is_rising(result)
+
+  cells = layers.sum(layer => layer.size())
+  var starts = List.filled(cells + 1, u32(0))
+  var seen: ProofOnly<List<Link>> = proof_only([])
+  for done, projection in projections {
+    invariant seen == links_of(layers, projections[..done])
+    invariant starts[0] == 0
+      and every cell in 0..cells { starts[cell + 1] == leaving(seen, cell).size }
+
+    projection.each_pair(layers, edit seen, (source, _) => {
+      invariant starts[0] == 0
+        and every cell in 0..cells { starts[cell + 1] == leaving(seen, cell).size }
+
+      starts[source + 1] += 1
+    })
+  }
+
+  for cell in 0..cells {
+    invariant starts[0] == 0
+    invariant every each in 0..cells {
+      starts[each + 1] == leaving(seen, each).size + if each < cell { starts[each] } else { 0 }
+    }
+
+    starts[cell + 1] += starts[cell]
+  }
+
+  starts
+}
+
+fn place_connections(
+  layers: [Layer],
+  projections: [Projection],
+  starts: [u32],
+) -> List<Connection> {
+  proved require makes_room(starts, links_of(layers, projections)), is_rising(starts)
+  claim starts.last() is some(end) and end == result.size
+  claim holds(result, starts, links_of(layers, projections))
+
+  var seen: ProofOnly<List<Link>> = proof_only([])
+  var next_free = copy starts
+  var connections =
+    List.filled(starts[starts.size - 1], Connection { target: 0, weight: 0, delay: 1 })
+  for done, projection in projections {
+    invariant seen == links_of(layers, projections[..done])
+    invariant is_placed(connections, starts, next_free, seen)
+
+    projection.each_pair(layers, edit seen, (source, target) => {
+      invariant is_placed(connections, starts, next_free, seen)
+
+      connections[next_free[source]] = Connection {
+        target,
+        weight: projection.weight,
+        delay: projection.delay,
+      }
+
+      next_free[source] += 1
+    })
+  }
+
+  connections
+}
+
 pub fn Network.cell_count(self) -> Size { @starts.size - 1 }
 
 pub fn Network.find_layer(self, name: Str) -> Size? { @layer_by_name.get(name) }
+
+pub spec fn Network.links_from(self, cell: Int) -> [Link] {
+  require 0 <= cell < @starts.size - 1
+
+  @connections[@starts[cell]..@starts[cell + 1]].map(connection => connection.from(cell))
+}
+
+// The cell that the connection at this index leaves.
+pub spec fn owner(starts: [u32], index: Int) -> Int {
+  (starts.find_where(start => start > index) else 0) - 1
+}
+
+pub spec fn is_rising(starts: [u32]) -> Bool {
+  every later in 0..starts.size {
+    every earlier in 0..=later { starts[earlier] <= starts[later] }
+  }
+}

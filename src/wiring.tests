@@ -28,6 +28,20 @@ test pairs {
   "p[0,0] q[0,0] 1 9\np[0,0] q[1,0] 1 2" => "0>7 0>6"
 }
 
+type Column = Int where 0 <= it < 3
+type Row { from: Column, weight: Level, delay: Delay }
+
+test "a cell has each of its rows' connections, shortest delay first" (rows: List<Row>) {
+  network =
+    network_with(rows.map(row => "p[{row.from},0] q[1,0] {row.weight} {row.delay}\n").join(""))
+  for cell in 0..3 {
+    found = network.connections[network.starts[cell]..network.starts[cell + 1]]
+    expected = rows.filter(row => row.from == cell).sorted_by(row => row.delay)
+    expect found.map(each => (each.delay, each.weight))
+      == expected.map(row => (row.delay, row.weight))
+  }
+}
+
 type Small = Int where -5 <= it <= 5
 type Extent = Int where 1 <= it <= 5
 type Drawn { varies: Bool, offset: Small, extent: Extent }
