@@ -5,18 +5,14 @@ import ./inbox { Inbox }
 import ./level { Level, Tick }
 import ./network { CellId, Network }
 import ./program { Registers }
-import ./ring { Ring }
+import ./traffic { Traffic }
 
 type Cell { registers: Registers = [0; 4], last_run: Tick = 0, layer: u32 }
-
-// A spike that has yet to cross the connections `next..end`. Those are sorted by delay, so however
-// many there are, it takes one place in the ring, and moves on each time that some of them are due.
-type Spike { next: u32, end: u32 }
 
 pub type Processor {
   network: read Network,
   cells: List<Cell>,
-  ring: Ring<Spike>,
+  traffic: Traffic,
   inbox: Inbox,
   decayer: Decayer,
   pub readonly now: Tick = 0,
@@ -34,7 +30,7 @@ pub fn Processor.new(network: Network) -> Processor {
   Processor {
     network,
     cells,
-    ring: Ring(network.longest_delay),
+    traffic: Traffic(network),
     inbox: Inbox(network.cell_count()),
     decayer: Decayer(),
     spike_counts: List.filled(network.layers.size, 0),
@@ -45,7 +41,7 @@ pub fn Processor.new(network: Network) -> Processor {
 pub fn Processor.stimulate(edit self, cell: CellId, weight: Level) { @inbox.add(cell, weight) }
 
 pub fn Processor.step(edit self) -> Activity {
-  for spike in @ring.advance() { @deliver(spike) }
+  @traffic.advance(edit @inbox)
 
   var activity = Activity { tick: @now }
   while @inbox.pop() is some((id, input)) {
@@ -61,30 +57,8 @@ pub fn Processor.step(edit self) -> Activity {
     }
   }
 
-  for id in activity.fired {
-    @send(Spike { next: @network.starts[id], end: @network.starts[id + 1] }, age: 0)
-  }
+  for id in activity.fired { @traffic.fire(id) }
 
   @now += 1
   activity
-}
-
-// Takes a spike across all the connections whose delay has just run out.
-fn Processor.deliver(edit self, spike: Spike) {
-  connections = @network.connections[..spike.end]
-  age = connections[spike.next].delay
-  var next = spike.next
-  while next < spike.end and connections[next].delay == age {
-    @inbox.add(connections[next].target, connections[next].weight)
-    next += 1
-  }
-
-  @send(Spike { ..spike, next }, age)
-}
-
-// Puts a spike that was fired `age` ticks ago in the ring, unless it has nowhere left to go.
-fn Processor.send(edit self, spike: Spike, age: u16) {
-  if spike.next < spike.end {
-    @ring.schedule(@network.connections[spike.next].delay - age, spike)
-  }
 }
