@@ -247,7 +247,17 @@ pub spec fn Network.links_from(self, cell: Int) -> [Link] {
 }
 
 // The cell that the connection at this index leaves.
-pub spec fn owner(starts: [u32], index: Int) -> Int {
+pub spec fn Network.source_of(self, index: Int) -> Int {
+  opaque
+
+  claim if 0 <= index < @connections.size {
+    0 <= result < @starts.size - 1 and @starts[result] <= index < @starts[result + 1]
+  }
+
+  owner(@starts, index)
+}
+
+spec fn owner(starts: [u32], index: Int) -> Int {
   (starts.find_where(start => start > index) else 0) - 1
 }
 

@@ -20,7 +20,10 @@ test "a spike crosses each connection once, after its delay" {
   network = network_of("""
     layer n 4x1 relay
     n[0,0] n[3,0] 1 65535
+    n[0,0] n[2,0] 1 256
     n[0,0] n[1,0] 1 1
+    n[0,0] n[3,0] 1 32768
+    n[0,0] n[3,0] 1 257
     n[0,0] n[2,0] 1 7
     n[0,0] n[1,0] 1 7
     """)
@@ -31,7 +34,8 @@ test "a spike crosses each connection once, after its delay" {
     for cell in activity.fired.sorted() { seen.push("{cell} at {activity.tick}") }
   }
 
-  expect seen == ["0 at 0", "1 at 1", "1 at 7", "2 at 7", "3 at 65535"]
+  expect seen
+    == ["0 at 0", "1 at 1", "1 at 7", "2 at 7", "2 at 256", "3 at 257", "3 at 32768", "3 at 65535"]
 }
 
 test "quiet cells don't run" {
