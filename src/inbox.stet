@@ -9,6 +9,7 @@ pub type Inbox { pub readonly sums: List<Int?>, pub readonly awake: List<CellId>
   claim every cell: CellId {
     @awake.count_of(cell) == if cell < @sums.size and @sums[cell] is not none { 1 } else { 0 }
   }
+  claim every index, sum in @sums { sum is none or index <= CellId.max_value() }
 
 pub fn Inbox.new(cells: Size) -> Inbox { Inbox { sums: List<Int?>.filled(cells, none), awake: [] } }
 
@@ -27,6 +28,10 @@ pub fn Inbox.add(edit self, cell: CellId, weight: Level) {
 // Removes a cell that's awake, and returns it with its sum.
 pub fn Inbox.pop(edit self) -> (CellId, Int)? {
   claim (result is none) == (old @awake.size == 0)
+  claim if result is none {
+    @sums == old @sums and every sum in @sums { sum is none }
+  }
+
   claim if result is some((cell, sum)) {
     (old @sums)[cell] == sum and @sums == (old @sums).with_item_at(cell, none)
   }

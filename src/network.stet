@@ -123,6 +123,7 @@ pub type Network {
   pub readonly longest_delay: Delay,
 }
   claim @starts.size >= 1 and @starts[0] == 0 and @starts[@starts.size - 1] == @connections.size
+  claim @starts.size == @layers.sum(layer => layer.size()) + 1
   claim is_rising(@starts)
   claim every cell in 0..@starts.size - 1 {
     every later in Int(@starts[cell])..@starts[cell + 1] {
@@ -173,6 +174,7 @@ pub fn Network.new(take layers: List<Layer>, take projections: List<Projection>)
 }
 
 fn find_starts(layers: [Layer], projections: [Projection]) -> List<u32> {
+  claim result.size == layers.sum(layer => layer.size()) + 1
   claim makes_room(result, links_of(layers, projections)) and is_rising(result)
 
   cells = layers.sum(layer => layer.size())

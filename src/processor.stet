@@ -1,11 +1,15 @@
 // Runs a network a tick at a time. It only touches the spikes that are due and the cells they
 // reach.
+part proofs/processor
+
 import ./decay { Decayer }
 import ./inbox { Inbox }
+import ./instruction { Instruction }
 import ./level { Level, Tick }
 import ./network { CellId, Network }
 import ./program { Registers }
-import ./traffic { Traffic }
+import ./semantics { Run, decayed, one_more_tick, run_of }
+import ./traffic { Traffic, is_any_due, total_due }
 
 type Cell { registers: Registers = [0; 4], last_run: Tick = 0, layer: u32 }
 
@@ -18,6 +22,47 @@ pub type Processor {
   pub readonly now: Tick = 0,
   pub readonly spike_counts: List<Int>,  // How many spikes each layer has fired.
 }
+  claim identical(@traffic.network, @network)
+  claim @cells.size == @inbox.sums.size
+  claim every cell in @cells { cell.last_run <= @now }
+
+spec fn Cell.code(self, network: Network) -> [Instruction] {
+  layer = network.layers.get(@layer) else return []
+  layer.program.code
+}
+
+// What the registers hold by this tick. The stored ones are as the cell's last run left them.
+spec fn Cell.registers_at(self, network: Network, tick: Int) -> Registers {
+  decayed(@code(network), @registers, tick - @last_run)
+}
+
+spec fn Cell.run_at(self, network: Network, tick: Int, input: Int) -> Run {
+  opaque
+  run_of(@code(network), @registers_at(network, tick), input)
+}
+
+// Whether any spike reaches a cell on the next step, from outside or across a connection.
+spec fn Processor.wakes(self, id: Int) -> Bool {
+  0 <= id < @inbox.sums.size
+    and (@inbox.sums[id] is not none or is_any_due(@network, @traffic.history, id))
+}
+
+// The exact sum of those spikes.
+spec fn Processor.input(self, id: Int) -> Int {
+  require 0 <= id < @inbox.sums.size
+
+  (@inbox.sums[id] else 0) + total_due(@network, @traffic.history, id)
+}
+
+spec fn Processor.next_run(self, id: Int) -> Run {
+  require 0 <= id < @cells.size
+
+  @cells[id].run_at(@network, @now, @input(id))
+}
+
+spec fn Processor.next_cost(self, id: Int) -> Int {
+  if @wakes(id) { @next_run(id).instructions } else { 0 }
+}
 
 // What happened on one tick. `fired` is in no particular order.
 pub data Activity { tick: Tick, fired: List<CellId> = [], runs: Int = 0, instructions: Int = 0 }
@@ -25,8 +70,16 @@ pub data Activity { tick: Tick, fired: List<CellId> = [], runs: Int = 0, instruc
 pub fn Activity.exceeds(self, budget: Int) -> Bool { @instructions > budget }
 
 pub fn Processor.new(network: Network) -> Processor {
+  claim result.now == 0 and result.traffic.history.ticks == [[]]
+  claim every id, cell in result.cells { cell.registers == [0; 4] and not result.wakes(id) }
+
   var cells = List<Cell>()
-  for index, layer in network.layers { cells.grow_by(layer.size(), Cell { layer: u32(index) }) }
+  for index, layer in network.layers {
+    invariant cells.size == network.layers[..index].sum(each => each.size())
+
+    cells.grow_by(layer.size(), Cell { layer: u32(index) })
+  }
+
   Processor {
     network,
     cells,
@@ -38,13 +91,118 @@ pub fn Processor.new(network: Network) -> Processor {
 }
 
 // Sends a spike from outside, which arrives in the next `step`.
-pub fn Processor.stimulate(edit self, cell: CellId, weight: Level) { @inbox.add(cell, weight) }
+pub fn Processor.stimulate(edit self, cell: CellId, weight: Level) {
+  // It only adds to that cell's exact sum, so the order of these calls can't matter.
+  claim @wakes(cell) and @input(cell) == (old self).input(cell) + weight
+  claim every other in 0..@cells.size {
+    other == cell
+      or (@wakes(other) == (old self).wakes(other) and @input(other) == (old self).input(other))
+  }
+
+  claim @cells == old @cells and @now == old @now and identical(@traffic, old @traffic)
+
+  @inbox.add(cell, weight)
+}
 
 pub fn Processor.step(edit self) -> Activity {
+  spec start = old self
+  claim result.tick == start.now and @now == start.now + 1
+
+  // A cell that any spike reaches runs once, on the sum of them all. No other cell is touched.
+  claim @cells.size == start.cells.size
+  claim every id, cell in start.cells {
+    @cells[id]
+      == if start.wakes(id) {
+        Cell { ..cell, registers: start.next_run(id).kept(), last_run: start.now }
+      } else {
+        cell
+      }
+  }
+
+  // It's as if every cell then decayed by one tick, whether or not it ran.
+  claim every id, cell in start.cells {
+    held = if start.wakes(id) {
+      start.next_run(id).kept()
+    } else {
+      cell.registers_at(@network, start.now)
+    }
+
+    @cells[id].registers_at(@network, @now) == decayed(cell.code(@network), held, 1)
+  } by {
+    one_more_tick(cell.code(@network), cell.registers, start.now - cell.last_run)
+  }
+
+  // The cells that fire are listed once each.
+  claim every id: CellId {
+    result.fired.count_of(id) == Int(start.wakes(id) and start.next_run(id).fired)
+  }
+
+  // Their spikes set out, and none that has arrived is left for the next tick.
+  claim @traffic.history.ticks == [result.fired] + start.traffic.history.ticks
+  claim every sum in @inbox.sums { sum is none }
+
+  // The count is of just the instructions that ran, and a quiet cell adds nothing to it.
+  claim result.instructions == range_list(0, start.cells.size).sum(id => start.next_cost(id))
+  claim result.runs == range_list(0, start.cells.size).count(id => start.wakes(id))
+
   @traffic.advance(edit @inbox)
+  prove every id in 0..@cells.size {
+    pending_cost(@cells, @inbox.sums, @network, @now, id) == start.next_cost(id)
+  }
+
+  activity = @run_awake_cells()
+  for done, id in activity.fired {
+    invariant @traffic.history.ticks == [activity.fired[..done]] + start.traffic.history.ticks
+
+    @traffic.fire(id)
+  }
+
+  @now += 1
+  activity
+}
+
+fn Processor.run_awake_cells(edit self) -> Activity {
+  spec cells = old @cells
+  spec sums = old @inbox.sums
+  claim result.tick == @now and @cells.size == cells.size
+  claim every sum in @inbox.sums { sum is none }
+  claim every id in result.fired { id < cells.size }
+  claim every id in 0..cells.size {
+    has_run(@cells[id], cells[id], sums[id], result.fired.count(each => each == id), @network, @now)
+  }
+
+  claim result.runs == sums.count(sum => sum is not none)
+  claim result.instructions == all_pending_cost(cells, sums, @network, @now)
 
   var activity = Activity { tick: @now }
+  spec var pending = sums
   while @inbox.pop() is some((id, input)) {
+    invariant pending == @inbox.sums
+    invariant activity.runs + pending.count(sum => sum is not none)
+      == sums.count(sum => sum is not none)
+    invariant @inbox.sums.size == cells.size and @cells.size == cells.size
+    invariant every each in activity.fired { each < cells.size }
+    invariant every each in 0..cells.size {
+      @inbox.sums[each] is none or @inbox.sums[each] == sums[each]
+    }
+
+    invariant every each in 0..cells.size {
+      has_run(
+        @cells[each],
+        cells[each],
+        if @inbox.sums[each] is none { sums[each] } else { none },
+        activity.fired.count(fired => fired == each),
+        @network,
+        @now,
+      )
+    }
+
+    invariant activity.instructions + all_pending_cost(cells, @inbox.sums, @network, @now)
+      == all_pending_cost(cells, sums, @network, @now)
+
+    proof one_less_pending(cells, pending, @network, @now, id)
+    spec pending = @inbox.sums
+
     edit cell = @cells[id]
     program = @network.layers[cell.layer].program
     outcome = program.run(edit cell.registers, input, @now - cell.last_run, edit @decayer)
@@ -57,8 +215,5 @@ pub fn Processor.step(edit self) -> Activity {
     }
   }
 
-  for id in activity.fired { @traffic.fire(id) }
-
-  @now += 1
   activity
 }

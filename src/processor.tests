@@ -12,6 +12,12 @@ const programs = """
     fire
   done:
   end
+  program memory
+    leak v 1
+    decay a 1
+    add v in
+    add a in
+  end
   """
 
 fn network_of(text: Str) -> Network { read_network(text, assemble(programs)) }
@@ -46,6 +52,21 @@ test "quiet cells don't run" {
   processor.stimulate(42, -5)
   expect processor.step() == Activity { tick: 1, fired: [42], runs: 1, instructions: 1 }
   expect processor.step() == Activity { tick: 2 }
+}
+
+test "a cell catches up on all of a long quiet spell" {
+  network = network_of("layer n 1x1 memory")
+  var processor = Processor(network), fading = 32_767
+  spell = each(255, 256, 1000, 32_766, 65_537)
+  processor.stimulate(0, 32_767)
+  for _ in 0..spell {
+    _ = processor.step()
+    fading = fading * 255 / 256
+  }
+
+  processor.stimulate(0, 0)
+  _ = processor.step()
+  expect processor.cells[0].registers == [Level(max(32_767 - spell, 0)), Level(fading), 0, 0]
 }
 
 test "spikes are summed before they're clamped, in any order" {

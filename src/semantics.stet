@@ -93,3 +93,8 @@ pub proof fn decays_only_cost(code: [Instruction], count: Size, registers: [Leve
 
   if count > 0 { decays_only_cost(code, count - 1, registers) }
 }
+
+pub proof fn one_more_tick(code: [Instruction], kept: [Level; 4], ticks: Int) {
+  require ticks >= 0
+  claim decayed(code, kept, ticks + 1) == decayed(code, decayed(code, kept, ticks), 1)
+}
