@@ -12,6 +12,8 @@ const frame_columns = 88
 
 // How many ticks go side by side.
 pub fn Chart.page_size(self, ticks: Int) -> Int {
+  claim result >= 1
+
   match @style {
     :raster => raster_ticks
     :frames => max(frame_columns / @frame_width(ticks - 1), 1)

@@ -6,25 +6,33 @@ import ./processor { Activity, Processor }
 import ./stimulus { Stimulus }
 
 pub fn run<E>(network: Network, take stimulus: Stimulus, chart: Chart, write: fn([u8]) fails E) {
+  // Every tick of the stimulus is run, and is on a page that's drawn.
+  claim if succeeds { Processor.step.calls.size == old stimulus.ticks }
+  claim after Processor.step returned tick {
+    fails or any Chart.draw(_, page, _) returned _ { page.has(tick) }
+  }
+
+  // Each tick that ran more instructions than the budget has its line written.
+  claim after Processor.step returned tick { fails or is_reported(tick, chart.budget) }
+
+  // No other tick does.
+  claim before write_line(line, _) {
+    any Processor.step returned tick {
+      tick.instructions > chart.budget and line == overload_line(tick, chart.budget)
+    }
+  }
+
   var processor = Processor(network), totals = Totals {}
   ticks = Int(stimulus.ticks)
   page_size = chart.page_size(ticks)
   for first in 0..ticks by page_size {
-    var page = List<Activity>()
-    for _ in first..min(first + page_size, ticks) {
-      stimulus.play(
-        processor.now,
-        network.layers,
-        (cell, weight) => processor.stimulate(cell, weight),
-      )
-      page.push(processor.step())
-    }
+    invariant Processor.step.calls.size == first
 
+    page = run_page(edit processor, edit stimulus, network, min(page_size, ticks - first))
     chart.draw(page, write)
-    overloads = overload_lines(page, chart.budget)
-    for line in overloads { write(line) }
-    if not overloads.is_empty() and chart.style != :off { write("\n") }
-    totals.add(page, overloads.size)
+    overloads = write_overloads(page, chart.budget, write)
+    if overloads > 0 and chart.style != :off { write("\n") }
+    totals.add(page, overloads)
   }
 
   for index, layer in network.layers {
@@ -34,6 +42,69 @@ pub fn run<E>(network: Network, take stimulus: Stimulus, chart: Chart, write: fn
   write(totals.summary(ticks, chart.budget))
 }
 
+fn run_page(
+  edit processor: Processor,
+  edit stimulus: Stimulus,
+  network: Network,
+  ticks: Size,
+) -> List<Activity> {
+  claim Processor.step.calls.size == ticks
+  claim every Processor.step returned tick { result.has(tick) }
+  claim every each in result {
+    any Processor.step returned tick { tick == each }
+  }
+
+  var page = List<Activity>()
+  for done in 0..ticks {
+    invariant Processor.step.calls.size == done
+    invariant every Processor.step returned tick { page.has(tick) }
+    invariant every each in page {
+      any Processor.step returned tick { tick == each }
+    }
+
+    stimulus.play(
+      processor.now,
+      network.layers,
+      (cell, weight) => processor.stimulate(cell, weight),
+    )
+    page.push(processor.step())
+  }
+
+  page
+}
+
+spec fn is_reported(tick: Activity, budget: Int) -> Bool {
+  tick.instructions <= budget
+    or any write_line(line, _) returned _ { line == overload_line(tick, budget) }
+}
+
+// Returns how many there were.
+fn write_overloads<E>(page: [Activity], budget: Int, write: fn([u8]) fails E) -> Size {
+  claim if succeeds {
+    every tick in page { is_reported(tick, budget) }
+  }
+
+  claim before write_line(line, _) {
+    any tick in page {
+      tick.instructions > budget and line == overload_line(tick, budget)
+    }
+  }
+
+  lines = overload_lines(page, budget)
+  for done, line in lines {
+    invariant every each in lines[..done] {
+      any write_line(written, _) returned _ { written == each }
+    }
+
+    write_line(line, write)
+  }
+
+  lines.size
+}
+
+// A claim can't name the calls of `write`, so it names these.
+fn write_line<E>(line: Str, write: fn([u8]) fails E) { write(line) }
+
 fn overload_lines(page: [Activity], budget: Int) -> List<Text> {
   // No overloaded tick is left out.
   claim every tick in page {
@@ -42,6 +113,11 @@ fn overload_lines(page: [Activity], budget: Int) -> List<Text> {
 
   // There are no false alarms.
   claim result.size == page.count(tick => tick.instructions > budget)
+  claim every line in result {
+    any tick in page {
+      tick.instructions > budget and line == overload_line(tick, budget)
+    }
+  }
 
   var lines = List<Text>()
   for activity in page {
