@@ -2,20 +2,32 @@
 // spikes in one list, and calls none of the emulator's code, which only gets a design as text.
 import random { Rng }
 
-const width = 3
-const layer_size = 2 * width
 const layer_count = 3
-pub const cell_count = layer_count * layer_size
+const max_extent = 4
+const max_shift = 2
 
 const register_names: List<Text> = ["v", "a", "b", "c", "in"]
 
 // The operand is the register `source` if there is one, and otherwise `number`.
 type Step { op: Text, register: Int, source: Int? = none, number: Int, goto: Int = 0 }
 
-type Row { from: Int, to: Int, dx: Int, weight: Int, delay: Int }
+// The variable plus `offset`, or just `offset`.
+type Coordinate { varies: Bool, offset: Int }
+type End { layer: Int, x: Coordinate, y: Coordinate }
 
-// Each layer has a program of its own.
-pub type Design { programs: List<List<Step>>, rows: List<Row> }
+// `pairs` has the cells that it connects.
+type Row { from: End, to: End, pairs: List<(Int, Int)>, weight: Int, delay: Int }
+
+pub data Grid { width: Int, height: Int }
+pub data Place { layer: Int, x: Int, y: Int }
+
+// Each layer has a program of its own. A cell's number is its position in `places`.
+pub type Design {
+  programs: List<List<Step>>,
+  pub grids: List<Grid>,
+  pub places: List<Place>,
+  rows: List<Row>,
+}
 
 fn pick<T: Copy>(edit rng: Rng, choices: [T]) -> T { choices[rng.below(choices.size)] }
 
@@ -49,17 +61,59 @@ fn any_program(edit rng: Rng) -> List<Step> {
   steps
 }
 
-pub fn any_design(edit rng: Rng) -> Design {
+pub fn any_design(edit rng: Rng, delays: [Int]) -> Design {
   programs = List.filled_by(layer_count, _ => any_program(edit rng))
-  rows = List.filled_by(8, _ => Row {
-    from: rng.below(layer_count),
-    to: rng.below(layer_count),
-    dx: rng.below(3) - 1,
-    weight: any_level(edit rng),
-    delay: pick(edit rng, [1, 1, 2, 3, 11]),
+  grids = List.filled_by(layer_count, _ => Grid {
+    width: 1 + rng.below(max_extent),
+    height: 1 + rng.below(max_extent),
   })
 
-  Design { programs, rows }
+  var places = List<Place>()
+  for layer, grid in grids {
+    for y in 0..grid.height {
+      for x in 0..grid.width { places.push(Place { layer, x, y }) }
+    }
+  }
+
+  var rows = List<Row>()
+  while rows.size < 8 {
+    (from, to) = (any_end(edit rng), any_end(edit rng))
+    pairs = pairs_between(from, to, places)
+    if pairs.is_empty() { continue }
+    rows.push(Row { from, to, pairs, weight: any_level(edit rng), delay: pick(edit rng, delays) })
+  }
+
+  Design { programs, grids, places, rows }
+}
+
+fn any_end(edit rng: Rng) -> End {
+  End { layer: rng.below(layer_count), x: any_coordinate(edit rng), y: any_coordinate(edit rng) }
+}
+
+fn any_coordinate(edit rng: Rng) -> Coordinate {
+  if rng.chance(0.2) {
+    return Coordinate { varies: false, offset: rng.below(max_extent) }
+  }
+
+  Coordinate { varies: true, offset: pick(edit rng, [0, 0, 0, -1, 1, -max_shift, max_shift]) }
+}
+
+// Tries every x and y.
+fn pairs_between(from: End, to: End, places: [Place]) -> List<(Int, Int)> {
+  var pairs = List<(Int, Int)>()
+  for y in -max_shift..max_extent + max_shift {
+    for x in -max_shift..max_extent + max_shift {
+      source = places.find(from.at(x, y)) else continue
+      target = places.find(to.at(x, y)) else continue
+      pairs.push_unique((source, target))
+    }
+  }
+
+  pairs
+}
+
+fn End.at(self, x: Int, y: Int) -> Place {
+  Place { layer: @layer, x: @x.offset + x * Int(@x.varies), y: @y.offset + y * Int(@y.varies) }
 }
 
 pub fn Design.programs_text(self) -> Text {
@@ -85,30 +139,42 @@ fn Step.source_text(self) -> Text {
 
 pub fn Design.network_text(self) -> Text {
   var text = ""
-  for index in 0..layer_count { text.add("layer n{index} {width}x2 p{index}\n") }
+  for index, grid in @grids {
+    text.add("layer n{index} {grid.width}x{grid.height} p{index}\n")
+  }
+
   for row in @rows {
-    x = ["x-1", "x", "x+1"][row.dx + 1]
-    text.add("n{row.from}[x,y] n{row.to}[{x},y] {row.weight} {row.delay}\n")
+    text.add("{row.from.source_text()} {row.to.source_text()} {row.weight} {row.delay}\n")
   }
 
   text
 }
 
+fn End.source_text(self) -> Text { "n{@layer}[{@x.source_text("x")},{@y.source_text("y")}]" }
+
+fn Coordinate.source_text(self, variable: Str) -> Text {
+  if not @varies { return "{@offset}" }
+  if @offset == 0 { return variable }
+  "{variable}{if @offset > 0 { "+" } else { "" }}{@offset}"
+}
+
 pub data Sent { due: Int, cell: Int, weight: Int }
 
-pub data Model {
-  registers: List<[Int; 5]> = List.filled(cell_count, [0; 5]),
-  spikes: List<Sent> = [],
+pub data Model { registers: List<[Int; 5]>, spikes: List<Sent> = [] }
+
+pub fn Model.new(design: Design) -> Model {
+  Model { registers: List.filled(design.places.size, [0; 5]) }
 }
 
 pub data Expected { ran: List<Int> = [], fired: List<Int> = [], instructions: Int = 0 }
 
 pub fn Model.step(edit self, design: Design, tick: Int) -> Expected {
   var expected = Expected {}
-  for cell in 0..cell_count {
-    steps = design.programs[cell / layer_size]
+  due = @spikes.filter(spike => spike.due == tick)
+  for cell, place in design.places {
+    steps = design.programs[place.layer]
     for step in steps { step.decay_once(edit @registers[cell][step.register]) }
-    arrived = @spikes.filter(spike => spike.due == tick and spike.cell == cell)
+    arrived = due.filter(spike => spike.cell == cell)
     if arrived.is_empty() { continue }
 
     @registers[cell][4] = arrived.sum(spike => spike.weight).clamp(-32_768, 32_767)
@@ -119,9 +185,10 @@ pub fn Model.step(edit self, design: Design, tick: Int) -> Expected {
 
     expected.fired.push(cell)
     for row in design.rows {
-      if row.from == cell / layer_size and 0 <= cell % width + row.dx < width {
-        target = row.to * layer_size + cell % layer_size + row.dx
-        @spikes.push(Sent { due: tick + row.delay, cell: target, weight: row.weight })
+      for (from, to) in row.pairs {
+        if from == cell {
+          @spikes.push(Sent { due: tick + row.delay, cell: to, weight: row.weight })
+        }
       }
     }
   }

@@ -1,6 +1,6 @@
 import random
 import ./assembler { assemble }
-import ./model { Model, Sent, any_design, any_level, cell_count }
+import ./model { Model, Sent, any_design, any_level }
 import ./wiring { read_network }
 
 const programs = """
@@ -79,13 +79,23 @@ test "spikes are summed before they're clamped, in any order" {
 }
 
 test "agrees with a model that decays every cell on every tick" (seed: u64, is_sparse: Bool) {
-  var rng = random.new(seed)
-  design = any_design(edit rng)
-  network = read_network(design.network_text(), assemble(design.programs_text()))
-  var processor = Processor(network), slow = Model {}
   (ticks, chance) = if is_sparse { (200, 0.01) } else { (30, 0.3) }
+  compare_with_model(seed, [1, 1, 2, 3, 11], ticks, chance)
+}
+
+test "agrees with the model over long delays and long quiet spells" (seed: u64) {
+  set_time_limit(120s)
+  compare_with_model(seed, [2, 130, 255, 256, 257, 300, 513, 700], 1000, 0.002)
+}
+
+// On each tick, each cell has that `chance` of a spike from outside.
+fn compare_with_model(seed: u64, delays: [Int], ticks: Int, chance: F64) {
+  var rng = random.new(seed)
+  design = any_design(edit rng, delays)
+  network = read_network(design.network_text(), assemble(design.programs_text()))
+  var processor = Processor(network), slow = Model(design)
   for tick in 0..ticks {
-    for cell in 0..cell_count {
+    for cell in 0..design.places.size {
       if not rng.chance(chance) { continue }
       weight = any_level(edit rng)
       processor.stimulate(CellId(cell), Level(weight))
