@@ -1,5 +1,7 @@
 // These tests run the real main on a simulated machine.
+import random
 import server/scenarios { CommandResult, run_command, write_file }
+import ./model_command { any_experiment }
 
 const cells = """
   program relay
@@ -118,5 +120,20 @@ test "--show chooses the layers" with scenarios {
       .starts_with("tick        0\nout[0,0]    ...||..\n\n")
     expect run_command("run cells net bar --show ear")
       == CommandResult { exit_code: 1, stderr: "neuron: --show: there's no layer named 'ear'\n" }
+  })
+}
+
+test "the whole output agrees with a slow model's" (seed: u64) with scenarios {
+  set_time_limit(120s)
+  var rng = random.new(seed)
+  experiment = any_experiment(edit rng)
+  with_tool(() => {
+    write_file("cells", experiment.design.programs_text())
+    write_file("net", experiment.design.network_text())
+    write_file("bars", experiment.stimulus_text())
+    for style in Style.all {
+      expect run_command("run cells net bars --chart {style.name} {experiment.options()}")
+        == CommandResult { stdout: experiment.output(style.name) }
+    }
   })
 }

@@ -1,0 +1,193 @@
+// A slow and obvious `neuron run`, for random experiments. It plays shapes to the slow processor,
+// and writes each mark of a chart at its own column. It calls none of the emulator's code.
+import random { Rng }
+import ./model { Design, Expected, Model, Place, Sent, any_design, any_level }
+
+type Bar {
+  corner: Place,
+  size: (Int, Int),
+  move: (Int, Int),
+  period: Int,
+  from: Int,
+  until: Int,
+  weight: Int,
+}
+
+// `shown` has the layers that --show names.
+pub type Experiment {
+  pub design: Design,
+  bars: List<Bar>,
+  ticks: Int,
+  budget: Int,
+  shown: List<Int>,
+}
+
+pub fn any_experiment(edit rng: Rng) -> Experiment {
+  design = any_design(edit rng, [1, 1, 2, 7, 61])
+  layers = design.grids.size
+  ticks = 1 + rng.below(140)
+  Experiment {
+    design,
+    bars: List.filled_by(6, _ => any_bar(edit rng, layers, ticks)),
+    ticks,
+    budget: 1 + rng.below(60),
+    shown: List.filled_by(rng.below(3), _ => rng.below(layers)),
+  }
+}
+
+fn any_bar(edit rng: Rng, layers: Int, ticks: Int) -> Bar {
+  from = rng.below(ticks)
+  Bar {
+    corner: Place { layer: rng.below(layers), x: rng.below(4) - 1, y: rng.below(4) - 1 },
+    size: (1 + rng.below(4), 1 + rng.below(4)),
+    move: (rng.below(3) - 1, rng.below(3) - 1),
+    period: 1 + rng.below(9),
+    from,
+    until: from + 1 + rng.below(ticks),
+    weight: any_level(edit rng),
+  }
+}
+
+pub fn Experiment.stimulus_text(self) -> Text {
+  var text = "ticks {@ticks}\n"
+  for bar in @bars {
+    text.add("box n{bar.corner.layer} {bar.size.0}x{bar.size.1} at {bar.corner.x},{bar.corner.y}")
+    text.add(" move {bar.move.0},{bar.move.1} every {bar.period}")
+    text.add(" from {bar.from} until {bar.until} weight {bar.weight}\n")
+  }
+
+  text
+}
+
+pub fn Experiment.options(self) -> Text {
+  "--budget {@budget}{@shown.map(layer => " --show n{layer}").join("")}"
+}
+
+fn Bar.covers(self, place: Place, tick: Int) -> Bool {
+  moves = (tick - @from) / @period
+  place.layer == @corner.layer
+    and @from <= tick < @until
+    and 0 <= place.x - @corner.x - moves * @move.0 < @size.0
+    and 0 <= place.y - @corner.y - moves * @move.1 < @size.1
+}
+
+fn Experiment.play(self) -> List<Expected> {
+  var slow = Model(@design), ticks = List<Expected>()
+  for tick in 0..@ticks {
+    for cell, place in @design.places {
+      for bar in @bars {
+        if bar.covers(place, tick) {
+          slow.spikes.push(Sent { due: tick, cell, weight: bar.weight })
+        }
+      }
+    }
+
+    ticks.push(slow.step(@design, tick))
+  }
+
+  ticks
+}
+
+pub fn Experiment.output(self, style: Str) -> Text {
+  ticks = @play()
+  page_size = if style == "frames" { 88 / @frame_width(@ticks - 1) } else { 60 }
+  var lines = List<Text>()
+  for first in 0..@ticks by page_size {
+    page = ticks[first..].first_items(page_size)
+    if style == "raster" { lines.append(@raster(page, first)) }
+    if style == "frames" { lines.append(@frames(page, first)) }
+    for index, tick in page {
+      if tick.instructions > @budget {
+        lines.push(
+          "tick {first + index} overloaded: {tick.instructions} instructions, budget {@budget}"
+        )
+      }
+    }
+
+    if style != "off" and lines.last() != "" { lines.push("") }
+  }
+
+  (lines + @totals(ticks)).map(line => "{line}\n").join("")
+}
+
+fn Experiment.layers(self) -> List<Int> {
+  if @shown.is_empty() { List.filled_by(@design.grids.size, layer => layer) } else { @shown }
+}
+
+fn put(edit line: Text, column: Int, mark: Str) { line = line.pad_end(column) + mark }
+
+// Every cell's name here is shorter than the word "overloaded", so that sets the margin.
+fn Experiment.raster(self, page: [Expected], first: Int) -> List<Text> {
+  margin = "overloaded  ".size
+  var ruler = "tick", overloads = "overloaded"
+  for index, tick in page {
+    if index % 10 == 0 { put(edit ruler, margin + index, "{first + index}") }
+    if tick.instructions > @budget { put(edit overloads, margin + index, "!") }
+  }
+
+  var lines: List<Text> = [ruler]
+  for layer in @layers() {
+    for cell, place in @design.places {
+      if place.layer != layer { continue }
+      var row = "n{layer}[{place.x},{place.y}]"
+      for index, tick in page {
+        put(edit row, margin + index, if tick.fired.has(cell) { "|" } else { "." })
+      }
+
+      if row.contains("|") { lines.push(row) }
+    }
+  }
+
+  if overloads.contains("!") { lines.push(overloads) }
+  lines.push("")
+  lines
+}
+
+fn Experiment.frame_width(self, last_tick: Int) -> Int {
+  widest = @layers().map(layer => @design.grids[layer].width).max() else 0
+  max(widest, "{last_tick}!".size) + 2
+}
+
+fn Experiment.frames(self, page: [Expected], first: Int) -> List<Text> {
+  margin = "tick  ".size
+  width = @frame_width(first + page.size - 1)
+  var titles = "tick"
+  for index, tick in page {
+    put(edit titles, margin + index * width, "{first + index}")
+    if tick.instructions > @budget { titles.add("!") }
+  }
+
+  var lines: List<Text> = [titles]
+  for layer in @layers() {
+    var rows = List<Text>.filled(@design.grids[layer].height, "")
+    rows[0] = "n{layer}"
+    for index, tick in page {
+      for cell, place in @design.places {
+        if place.layer != layer { continue }
+        mark = if tick.fired.has(cell) { "#" } else { "." }
+        put(edit rows[place.y], margin + index * width + place.x, mark)
+      }
+    }
+
+    lines.append(rows)
+    lines.push("")
+  }
+
+  lines
+}
+
+fn Experiment.totals(self, ticks: [Expected]) -> List<Text> {
+  var lines = List<Text>()
+  for layer in 0..@design.grids.size {
+    spikes = ticks.sum(tick => tick.fired.count(cell => @design.places[cell].layer == layer))
+    lines.push("n{layer}: {spikes.with_noun("spike")}")
+  }
+
+  runs = ticks.sum(tick => tick.ran.size).with_noun("cell run")
+  counts = ticks.map(tick => tick.instructions)
+  overloaded = counts.count(count => count > @budget).with_noun("tick")
+  peak = (counts.max() else 0).with_noun("instruction")
+  lines.push("{@ticks.with_noun("tick")}, {runs}, {counts.sum().with_noun("instruction")}")
+  lines.push("{overloaded} overloaded: the busiest ran {peak}, budget {@budget}")
+  lines
+}
