@@ -12,11 +12,15 @@ type Draft {
   statements: List<Statement> = [],
   labels: Map<Text, Size> = Map(),
 }
+  claim @statements.size <= max_instructions
+  claim every _, position in @labels { position <= @statements.size }
 
 // An instruction, and the label that it jumps to.
 type Statement { line: Int, instruction: Instruction, label: Text? = none }
 
 pub fn assemble(text: Str) -> Map<Text, Program> fails Mistake {
+  claim never panics
+
   var programs = Map<Text, Program>()
   var open: Draft? = none
   each_line(text, line => match line.words {

@@ -7,7 +7,7 @@ import ./chart { Chart, Style }
 import ./listing { listing }
 import ./network { Layer, Network }
 import ./report
-import ./source { Mistake }
+import ./source { Mistake, text_of }
 import ./stimulus { read_stimulus }
 import ./wiring { read_network }
 
@@ -31,8 +31,8 @@ RunOptions is cli.Cli { chart as "--chart", show as "--show LAYER" }
 type BadInput { message: Text }
 
 fn parse_file<T: Owned>(file: cli.File, parse: fn(Str) -> T fails Mistake) -> T {
-  text = io.read_text(file.path())
-  parse(text) catch mistake {
+  bytes = io.read(file.path())
+  parse(text_of(bytes)) catch mistake {
     fail BadInput { message: "{file.text()}:{mistake.line}: {mistake.message}" }
   }
 }

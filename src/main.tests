@@ -46,6 +46,51 @@ test "a mistake names its file and line" with scenarios {
   })
 }
 
+test "a wrong word anywhere in a file is reported at its own line" with scenarios {
+  shapes = "{bar}\ndisc eye 2 every 2 from 1 until 5 weight 9"
+  with_tool(() => {
+    for (name, text) in [("cells", cells), ("net", net), ("bar", shapes[..])] {
+      file = "#comment\n\n{text}"
+      for index, line in file.lines() {
+        for spoiled in with_one_wrong_word(line) {
+          var lines = file.lines()
+          lines[index] = spoiled
+          write_file(name, lines.join("\r\n"))
+          outcome = run_command("run cells net bar")
+          expect outcome.exit_code == 1 and outcome.stdout == ""
+          expect outcome.stderr.starts_with("neuron: {name}:{index + 1}: ")
+        }
+      }
+
+      write_file(name, text)
+    }
+  })
+}
+
+fn with_one_wrong_word(line: Str) -> List<Text> {
+  var lines = List<Text>()
+  for position in 0..line.words().count() {
+    for wrong in ["é", "[,]", "-9223372036854775808", "9223372036854775807x2"] {
+      var words = line.words().list()
+      words[position] = wrong
+      lines.push(words.join(" "))
+    }
+  }
+
+  lines
+}
+
+test "a file that isn't UTF-8" with scenarios {
+  with_tool(() => {
+    write_file("bad", concat(["# é\n\n# caf", [0xe9], "\nprogram p\nend"]))
+    expect run_command("list bad")
+      == CommandResult { exit_code: 1, stderr: "neuron: bad:3: this line isn't UTF-8\n" }
+
+    write_file("marked", "\u{feff}program p # café\nend")
+    expect run_command("list marked") == CommandResult { stdout: "program p\n" }
+  })
+}
+
 test "a file that can't be read" with scenarios {
   with_tool(() => {
     expect run_command("list x")

@@ -4,6 +4,13 @@ pub data Mistake { line: Int, message: Text }
 
 pub data Line { number: Int, words: List<Str> }
 
+pub fn text_of(bytes: [u8]) -> Str fails Mistake {
+  if bytes.utf8() is some(text) { return text }
+  index = bytes.split('\n').list().find_where(line => line.utf8() is none)
+    else panic("lines that are all UTF-8 make a file that is")
+  fail Mistake { line: index + 1, message: "this line isn't UTF-8" }
+}
+
 // Passes over the lines that have no words.
 pub fn each_line(text: Str, handle: fn(Line) fails Mistake) {
   var number = 0

@@ -22,6 +22,8 @@ type Shape {
 pub type Stimulus { pub readonly ticks: Tick, waiting: List<Shape>, showing: List<Shape> = [] }
 
 pub fn read_stimulus(text: Str, network: Network) -> Stimulus fails Mistake {
+  claim never panics
+
   var shapes = List<Shape>()
   var ticks: Tick? = none
   each_line(text, line => match line.words {
