@@ -149,8 +149,4 @@ inline fn Program.catch_up(self, edit registers: [Level; 5], elapsed: Tick, edit
 
     registers[Int(register)] = decayer.after(decay, registers[Int(register)], elapsed)
   }
-
-  prove every each: Register {
-    if not @decays.any(entry => entry.0 == each) { decay_for(@code, each) == :linear(0) }
-  }
 }

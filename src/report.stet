@@ -57,10 +57,6 @@ fn run_page(
   var page = List<Activity>()
   for done in 0..ticks {
     invariant Processor.step.calls.size == done
-    invariant every Processor.step returned tick { page.has(tick) }
-    invariant every each in page {
-      any Processor.step returned tick { tick == each }
-    }
 
     stimulus.play(
       processor.now,

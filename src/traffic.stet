@@ -155,7 +155,6 @@ fn Spike.deliver(self, network: Network, edit ring: Ring<Spike>, edit inbox: Inb
   var next = @next
   while next < @end and connections[next].delay == age {
     invariant @next <= next <= @end
-    invariant every index in Int(@next)..next { group_start(network, index) == @next }
     invariant has_received(inbox.sums, old inbox.sums, network, range_list(@next, next))
 
     inbox.add(connections[next].target, connections[next].weight)

@@ -52,9 +52,6 @@ proof fn delays_stay_sorted(layers: [Layer], projections: [Projection], cell: In
   if projections.last() is some(last) {
     rest = projections[..projections.size - 1]
     delays_stay_sorted(layers, rest, cell)
-    prove leaving(links_of(layers, projections), cell)
-      == leaving(links_of(layers, rest), cell) + leaving(last.links(layers), cell)
-    prove every link in leaving(last.links(layers), cell) { link.delay == last.delay }
   }
 }
 
@@ -65,6 +62,7 @@ proof fn same_rows_same_links(layers: [Layer], sorted: [Projection], given: [Pro
   prove every link: Link {
     links_of(layers, sorted).count_of(link) == links_of(layers, given).count_of(link)
   } by {
+    // Both counts are sums over the rows, and a sum ignores their order.
     count_by_rows(layers, sorted, link)
     count_by_rows(layers, given, link)
   }

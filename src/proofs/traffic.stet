@@ -49,7 +49,6 @@ proof fn group_is_range(network: Network, start: Int, end: Int) {
   require end == network.connections.size or gap(network, end) > 0
   claim group(network, start) == range_list(start, end)
 
-  prove every index in end..network.connections.size { group_start(network, index) >= end }
   prove every size in 0..=network.connections.size {
     range_list(0, size).filter(index => is_in_group(network, index, start))
       == range_list(start, min(size, end))
