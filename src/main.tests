@@ -130,6 +130,17 @@ test "every overloaded tick is reported, from the first to the last" with scenar
   })
 }
 
+test "a large budget is kept to the instruction" with scenarios {
+  with_tool(() => {
+    write_file("long", "program long\n{"add v 1\n".repeat(256)}end")
+    write_file("row", "layer eye 300x1 long")
+    write_file("flash", "ticks 1\nbox eye 300x1")
+    expect run_command("run long row flash --chart off --budget 76799").stdout
+      .starts_with("tick 0 overloaded: 76,800 instructions, budget 76,799\neye: ")
+    expect run_command("run long row flash --chart off --budget 76800").stdout.starts_with("eye: ")
+  })
+}
+
 test "run checks all its input before it prints anything" with scenarios {
   with_tool(() => {
     write_file("bad", "ticks 1\nbox ear 1x1")

@@ -26,6 +26,11 @@ pub type Processor {
   claim @cells.size == @inbox.sums.size
   claim every cell in @cells { cell.last_run <= @now }
 
+spec fn is_in_layer(network: Network, id: Int, index: Int) -> Bool {
+  layer = network.layers.get(index) else return false
+  0 <= id - network.layers[..index].sum(each => each.size()) < layer.size()
+}
+
 spec fn Cell.code(self, network: Network) -> [Instruction] {
   layer = network.layers.get(@layer) else return []
   layer.program.code
@@ -73,9 +78,13 @@ pub fn Processor.new(network: Network) -> Processor {
   claim result.now == 0 and result.traffic.history.ticks == [[]]
   claim every id, cell in result.cells { cell.registers == [0; 4] and not result.wakes(id) }
 
+  // Each cell has the program of the layer that it's in.
+  claim every id, cell in result.cells { is_in_layer(network, id, cell.layer) }
+
   var cells = List<Cell>()
   for index, layer in network.layers {
     invariant cells.size == network.layers[..index].sum(each => each.size())
+    invariant every id, cell in cells { is_in_layer(network, id, cell.layer) }
 
     cells.grow_by(layer.size(), Cell { layer: u32(index) })
   }

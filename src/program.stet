@@ -41,6 +41,10 @@ pub data Refused { position: Size, flaw: Flaw }
 pub fn load(words: [[u8; instruction_bytes]]) -> Program fails Refused {
   claim never panics
   claim if fails refused { refused.position < words.size }
+  claim if succeeds {
+    result.code.size == words.size
+      and every position, word in words { decode(word) == result.code[position] }
+  }
 
   if words.size > max_instructions { fail Refused { position: max_instructions, flaw: :too_long } }
   var program = Program { decays: [], code: [] }

@@ -50,6 +50,18 @@ test "the largest and fastest shape, on the first tick and the last" {
   expect weights == [-7]
 }
 
+test "a slow shape is still on time at the end of the clock" {
+  network = eye("5x1")
+  text = "ticks 4294967295\nbox eye 1x1 move 1,0 every 1000000000 from 70000 until 4294967294"
+  var stimulus = read_stimulus(text, network), seen = List<Text>()
+  ticks: List<Tick> = [69_999, 70_000, 4_000_069_999, 4_000_070_000, 4_294_967_293, 4_294_967_294]
+  for tick in ticks {
+    stimulus.play(tick, network.layers, (cell, _) => seen.push("{cell} at {tick}"))
+  }
+
+  expect seen == ["0 at 70000", "3 at 4000069999", "4 at 4000070000", "4 at 4294967293"]
+}
+
 fn mistake_in(text: Str) -> Text {
   _ = read_stimulus(text, eye("1x1")) catch mistake { return "{mistake.line}: {mistake.message}" }
   "none"
