@@ -138,23 +138,39 @@ After the layer and the size, these settings can come in any order:
 
 ## What's proved and what's tested
 
-Proved, for every input:
-- **Order doesn't matter.** A cell's sum is the exact total of the spikes that were delivered to it,
-  in any order. The cells that are queued to run are just those that got a spike, once each.
-- **Catching up on decay gives exactly what decaying tick by tick does,** and never strengthens a
-  value or takes it past zero.
-- **Each tick whose count is over the budget gets a line for the report,** and no other tick does.
-  Counting exactly, and wording and printing that line, are only tested.
-- **The ring** gives back what's put in it once, after exactly the delay that was asked for.
-- **Clamping** leaves a number that fits alone, and stops any other at the nearest limit.
-- **A cell's program can't loop forever,** and a run costs at most the program's length.
-- A valid instruction's bytes decode to that instruction, and no bytes can crash the decoder.
+Proved, for every program, network and tick. Unless a line rules out a crash, it's about the runs
+that don't crash.
+- **Order doesn't matter.** On each tick, each cell that any spike reaches runs its layer's program
+  once, on the exact sum of them all, from the stimulus and the connections alike. No other cell is
+  changed or counted. Which cells a shape covers is only tested.
+- **A quiet cell decays just as if it had been visited on every tick,** however long the spell, and
+  each register by its own `decay` or `leak`. Decay never strengthens a value or takes it past zero.
+- **A spike crosses each of its cell's connections once, after exactly that connection's delay,** and
+  nothing else crosses one. Each cell has all the connections that the table's rows give it, and no
+  others. Reading a row, finding the `x` and `y` that it covers, and numbering each layer's first
+  cell are only tested.
+- **A tick's count is exactly the instructions that ran on it.** Every tick of the stimulus is run.
+  Unless the output fails, each that's over the budget has its line passed on to be printed, and no
+  other does. Reading `--budget`, wording the line, and printing it once and in order are only tested.
+- **Each instruction does what the table above says,** as [src/semantics.stet](src/semantics.stet)
+  states it. So `in`, `add`, `sub` and `scale` give the exact answer if it fits, and otherwise the
+  nearest limit. Turning a program's text into bytes is only tested.
+- **A cell's program can't crash or loop forever,** and a run costs at most the program's length.
+- No text can crash the assembler or the stimulus reader, and no bytes can crash the loader. A valid
+  instruction's bytes decode to that instruction, and a program that loads is just its bytes, decoded.
+- Unless the output fails, every tick is on a page that's passed to the chart. Drawing that page is
+  only tested.
+
+No proof covers running out of memory. Outside the parts that can't crash, an index or a sum that
+isn't proved to be in range is checked at run time, so a slip there would stop the command.
 
 Only tested:
-- How those parts are joined: that a cell catches up on the right number of ticks, that a spike
-  crosses the right connections at the right delays, and what each instruction does. Random programs
-  and networks are compared with a slow model that decays every cell on every tick.
-- Reading the three files and reporting their mistakes, the shapes, and the charts.
+- The charts, the totals, the options and the shapes. For random programs, networks and boxes, the
+  command's whole output is compared with that of a slow model, which decays every cell on every tick.
+  So are the cells' registers, with delays of up to 700 ticks. Discs, wide layers and the longest
+  delays have tests of their own.
+- That a valid file is accepted and a mistake is reported at its line, and that no network file
+  crashes its reader.
 - That quiet cells take no time, and that the largest network runs. A busy network of four million
   cells ran about 30 million programs a second on one core. With every connection in use and every
   cell firing, a tick took over a second, and 20 ticks took 1.6 GB. Each spike that's still on its way
