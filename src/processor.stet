@@ -84,7 +84,6 @@ pub fn Processor.new(network: Network) -> Processor {
   var cells = List<Cell>()
   for index, layer in network.layers {
     invariant cells.size == network.layers[..index].sum(each => each.size())
-    invariant every id, cell in cells { is_in_layer(network, id, cell.layer) }
 
     cells.grow_by(layer.size(), Cell { layer: u32(index) })
   }

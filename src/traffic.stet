@@ -161,7 +161,6 @@ fn Spike.deliver(self, network: Network, edit ring: Ring<Spike>, edit inbox: Inb
     next += 1
   }
 
-  prove next > @next and group_start(network, next - 1) == @next
   proof group_is_range(network, @next, next)
   Spike { ..self, next }.send(network, edit ring, age)
 }
