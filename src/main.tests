@@ -91,6 +91,14 @@ test "a file that isn't UTF-8" with scenarios {
   })
 }
 
+test "a comment ends at a carriage return" with scenarios {
+  with_tool(() => {
+    write_file("lamp", "ticks 1 # a flash\rbox eye 3x1\r")
+    expect run_command("run cells net lamp --budget 5 --chart off").stdout
+      .starts_with("tick 0 overloaded: 6 instructions, budget 5\neye: 3 spikes\n")
+  })
+}
+
 test "a file that can't be read" with scenarios {
   with_tool(() => {
     expect run_command("list x")
