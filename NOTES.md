@@ -24,4 +24,5 @@
 - Spikes that are still on their way when the run ends are dropped.
 - `--show` only changes the chart. The budget and the totals cover every layer.
 - The files are UTF-8. A line that isn't is a mistake, even if it's a comment.
+- A line can end with LF, CR LF or CR.
 - All three files are checked before anything is printed, and only the first mistake is reported. A missing `ticks` line is reported at line 1.

@@ -4,7 +4,9 @@ pub data Mistake { line: Int, message: Text }
 
 pub data Line { number: Int, words: List<Str> }
 
-pub fn text_of(bytes: [u8]) -> Str fails Mistake {
+// A file's lines can end with LF, CR LF or CR. In its text, they all end with LF.
+pub fn text_of(file: [u8]) -> Text fails Mistake {
+  bytes = file.replace("\r\n", "\n").replace("\r", "\n")
   if bytes.utf8() is some(text) { return text }
   index = bytes.split('\n').list().find_where(line => line.utf8() is none)
     else panic("lines that are all UTF-8 make a file that is")
