@@ -32,3 +32,10 @@ echo 'ticks 200002' >> stimulus
 run
 expect_line 'n1: 200,000 spikes'
 expect_line 'n200000: 1 spike'
+
+# 200,000 dots cross the eye in turn. With no `until`, each goes on moving after it has left.
+echo 'layer eye 32x32 relay' > net
+seq 200000 | awk '{ print "box eye 1x1 at 0," $1 % 32 " move 1,0 from " $1 * 10 }' > stimulus
+echo 'ticks 2000032' >> stimulus
+run
+expect_line 'eye: 6,400,000 spikes'
