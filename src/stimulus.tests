@@ -62,6 +62,38 @@ test "a slow shape is still on time at the end of the clock" {
   expect seen == ["0 at 70000", "3 at 4000069999", "4 at 4000070000", "4 at 4294967293"]
 }
 
+type Near = Int where -12 <= it <= 12
+type Slow = Int where -3 <= it <= 3
+type Few = Int where 1 <= it <= 6
+
+// A box's path along one axis of a layer that has `extent` cells.
+type Track { start: Near, step: Slow, length: Few, extent: Few }
+
+fn Track.cells_covered(self, moves: Int) -> Int {
+  List.filled_by(@extent, cell => cell - @start - moves * @step).count(at => 0 <= at < @length)
+}
+
+test "a box is played on just the ticks when it covers a cell" (
+  x: Track,
+  y: Track,
+  period: Few,
+  from: Few,
+  lifetime: Few,
+) {
+  until = from + lifetime * lifetime
+  network = eye("{x.extent}x{y.extent}")
+  path = "at {x.start},{y.start} move {x.step},{y.step} every {period} from {from} until {until}"
+  var stimulus = read_stimulus("ticks 45\nbox eye {x.length}x{y.length} {path}", network)
+  for tick in 0..stimulus.ticks {
+    var sent = 0
+    stimulus.play(tick, network.layers, (_, _) => { sent += 1 })
+    moves = (tick - from) / period
+    covered = if from <= tick < until { x.cells_covered(moves) * y.cells_covered(moves) } else { 0 }
+    expect sent == covered
+    expect stimulus.showing.size == min(covered, 1)
+  }
+}
+
 fn mistake_in(text: Str) -> Text {
   _ = read_stimulus(text, eye("1x1")) catch mistake { return "{mistake.line}: {mistake.message}" }
   "none"
