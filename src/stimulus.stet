@@ -3,28 +3,36 @@ import ./level { Level, Tick, max_level, min_level }
 import ./network { CellId, Layer, Network, max_cells }
 import ./source { Line, Mistake, each_line }
 
-type Outline = box(width: Int, height: Int) | disc(diameter: Int)
+type Length = Int where 1 <= it <= max_cells
+type Offset = Int where -max_cells <= it <= max_cells
+type Period = Tick where it >= 1
+
+type Outline = box(width: Length, height: Length) | disc(diameter: Length)
 
 // `at` is the top left corner on the tick `from`. The shape moves by `move` once every `period`
 // ticks, and has gone on the tick `until`.
 type Shape {
   layer: Size,
   outline: Outline,
-  at: (Int, Int) = (0, 0),
-  move: (Int, Int) = (0, 0),
-  period: Tick = 1,
+  at: (Offset, Offset) = (0, 0),
+  move: (Offset, Offset) = (0, 0),
+  period: Period = 1,
   from: Tick = 0,
   until: Tick = Tick.max_value(),
   weight: Level = 100,
 }
 
-// `waiting` has the shapes that haven't appeared yet, with the next one last.
-pub type Stimulus { pub readonly ticks: Tick, waiting: List<Shape>, showing: List<Shape> = [] }
+// A shape is only played on the ticks `arrives..leaves`, when it's over its layer. Otherwise a long
+// stimulus would get slower with each shape that had gone by.
+type Visit { shape: Shape, arrives: Int, leaves: Int }
+
+// `waiting` has the shapes that haven't arrived yet, with the next one last.
+pub type Stimulus { pub readonly ticks: Tick, waiting: List<Visit>, showing: List<Visit> = [] }
 
 pub fn read_stimulus(text: Str, network: Network) -> Stimulus fails Mistake {
   claim never panics
 
-  var shapes = List<Shape>()
+  var visits = List<Visit>()
   var ticks: Tick? = none
   each_line(text, line => match line.words {
     ["ticks", count] => {
@@ -33,10 +41,10 @@ pub fn read_stimulus(text: Str, network: Network) -> Stimulus fails Mistake {
     }
     ["box", _, size, ..] => {
       (width, height) = line.pair(size, 'x', "a size", 1, max_cells)
-      shapes.push(read_shape(line, :box(width, height), network))
+      visits.push(read_shape(line, :box(width, height), network))
     }
     ["disc", _, diameter, ..] => {
-      shapes.push(
+      visits.push(
         read_shape(line, :disc(line.integer(diameter, "a diameter", 1, max_cells)), network)
       )
     }
@@ -45,11 +53,12 @@ pub fn read_stimulus(text: Str, network: Network) -> Stimulus fails Mistake {
   })
 
   length = ticks else fail Mistake { line: 1, message: "a line such as 'ticks 40' is needed" }
-  shapes.sort_by_int(shape => -Int(shape.from))
-  Stimulus { ticks: length, waiting: shapes }
+  visits.sort_by_int(visit => visit.arrives)
+  visits.reverse()
+  Stimulus { ticks: length, waiting: visits }
 }
 
-fn read_shape(line: Line, outline: Outline, network: Network) -> Shape {
+fn read_shape(line: Line, outline: Outline, network: Network) -> Visit {
   name = line.words[1]
   layer = network.find_layer(name) else fail line.mistake("there's no layer named '{name}'")
   var shape = Shape { layer, outline }, given = Set<Text>()
@@ -68,22 +77,61 @@ fn read_shape(line: Line, outline: Outline, network: Network) -> Shape {
   }
 
   if shape.until <= shape.from { fail line.mistake("'until' has to be later than 'from'") }
-  shape
+  shape.visit_to(network.layers[layer])
 }
 
 fn read_tick(line: Line, word: Str, what: Str, low: Tick) -> Tick {
   Tick(line.integer(word, what, low, Tick.max_value()))
 }
 
+fn Shape.visit_to(self, layer: Layer) -> Visit {
+  // It's played on every tick of its life when the box around it overlaps the layer, and no other.
+  claim result.shape == self
+  claim every tick: Tick {
+    moves = (tick - @from) / @period
+    (result.arrives <= tick < result.leaves)
+      == (@from <= tick < @until
+        and -@outline.width() < @at.0 + moves * @move.0 < layer.width
+        and -@outline.height() < @at.1 + moves * @move.1 < layer.height)
+  }
+
+  x = @ticks_inside(@at.0, @move.0, @outline.width(), layer.width)
+  y = @ticks_inside(@at.1, @move.1, @outline.height(), layer.height)
+  Visit { shape: self, arrives: max(max(x.0, y.0), @from), leaves: min(min(x.1, y.1), @until) }
+}
+
+// The first tick on which the shape overlaps its layer along one axis, and one past the last.
+fn Shape.ticks_inside(
+  self,
+  start: Offset,
+  step: Offset,
+  length: Length,
+  extent: Length,
+) -> (Int, Int) {
+  claim every tick in Int(@from)..@until {
+    (result.0 <= tick < result.1) == (-length < start + (tick - @from) / @period * step < extent)
+  }
+
+  if step == 0 {
+    return if -length < start < extent { (@from, @until) } else { (0, 0) }
+  }
+
+  // How far its leading edge starts past the side of the layer that it comes in by.
+  lead = if step > 0 { start + length } else { extent - start }
+  moves_in = (1 - lead).ceil_div(step.abs())
+  moves_out = (extent + length - lead).ceil_div(step.abs())
+  (@from + moves_in * @period, @from + moves_out * @period)
+}
+
 // Calls `send` for each of a tick's spikes. The ticks have to come in order.
 pub fn Stimulus.play(edit self, tick: Tick, layers: [Layer], send: fn(CellId, Level)) {
-  while @waiting.last() is some(next) and next.from <= tick {
+  while @waiting.last() is some(next) and next.arrives <= tick {
     @showing.push(next)
     _ = @waiting.pop()
   }
 
-  @showing.retain(shape => tick < shape.until)
-  for shape in @showing { shape.cover(tick, layers[shape.layer], send) }
+  @showing.retain(visit => tick < visit.leaves)
+  for visit in @showing { visit.shape.cover(tick, layers[visit.shape.layer], send) }
 }
 
 fn Shape.cover(self, tick: Tick, layer: Layer, send: fn(CellId, Level)) {
@@ -98,7 +146,14 @@ fn Shape.cover(self, tick: Tick, layer: Layer, send: fn(CellId, Level)) {
   }
 }
 
-fn Outline.height(self) -> Int {
+fn Outline.width(self) -> Length {
+  match self {
+    :box(width, _) => width
+    :disc(diameter) => diameter
+  }
+}
+
+fn Outline.height(self) -> Length {
   match self {
     :box(_, height) => height
     :disc(diameter) => diameter
