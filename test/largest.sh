@@ -3,7 +3,7 @@
 # the layers or shapes, would turn these seconds into hours.
 set -eu
 
-run() { timeout 120 "$PROGRAM" run cells net stimulus --chart off > out; }
+run() { timeout 120 "$PROGRAM" run cells net stimulus --chart "${1:-off}" > out; }
 
 expect_line() {
   grep -qxF -- "$1" out || { echo "expected the line '$1' in:"; tail out; exit 1; }
@@ -32,6 +32,12 @@ echo 'ticks 200002' >> stimulus
 run
 expect_line 'n1: 200,000 spikes'
 expect_line 'n200000: 1 spike'
+
+# All of those layers fire at once, and each has its own pictures.
+seq 200000 | awk '{ print "box n" $1 " 1x1" }' > stimulus
+echo 'ticks 10' >> stimulus
+run frames
+expect_line 'n200000  #   #   #   #   #   #   #   #   #   #'
 
 # 200,000 dots cross the eye in turn. With no `until`, each goes on moving after it has left.
 echo 'layer eye 32x32 relay' > net
