@@ -4,11 +4,32 @@ import ./processor { Activity }
 
 pub type Style = raster | frames | off
 
-// `budget` is for marking the overloaded ticks.
-pub data Chart { style: Style, layers: List<Layer>, budget: Int }
+// Whatever depends on all the layers is worked out once, so that a raster's page does no work for
+// the quiet ones.
+pub type Chart {
+  pub readonly style: Style,
+  pub readonly budget: Int,   // For marking the overloaded ticks.
+  layers: List<Layer>,        // In the order that they're drawn, perhaps with repeats.
+  in_cell_order: List<Size>,  // The positions in `layers`, sorted by their first cells.
+  margin: Int,                // The columns for each row's label.
+  widest_layer: Int,
+}
 
 const raster_ticks = 60
 const frame_columns = 88
+
+pub fn Chart.new(style: Style, take layers: List<Layer>, budget: Int) -> Chart {
+  var margin = if style == :raster { "overloaded".size } else { "tick".size }, widest_layer = 0
+  for layer in layers {
+    label = if style == :raster { cell_name(layer, layer.size() - 1) } else { layer.name }
+    margin = max(margin, label.size)
+    widest_layer = max(widest_layer, layer.width)
+  }
+
+  var in_cell_order = List.filled_by(layers.size, position => Size(position))
+  in_cell_order.sort_by_int(position => layers[position].first)
+  Chart { style, budget, layers, in_cell_order, margin, widest_layer }
+}
 
 // How many ticks go side by side.
 pub fn Chart.page_size(self, ticks: Int) -> Int {
@@ -33,43 +54,61 @@ pub fn Chart.draw<E>(self, page: [Activity], write: fn([u8]) fails E) {
   write("\n")
 }
 
-// A column for each tick, and a row for each cell that fired on any of them.
-fn Chart.draw_raster<E>(self, page: [Activity], write: fn([u8]) fails E) {
-  var margin = "overloaded".size
-  for layer in @layers {
-    margin = max(margin, cell_name(layer, layer.size() - 1).size)
+// A spike. `cell` counts from the first one in its layer.
+type Mark { cell: u32, column: u8 }
+
+// The keys are positions in `layers`. A layer that didn't fire has no entry.
+fn Chart.spikes_by_layer(self, page: [Activity]) -> Map<Size, List<Mark>> {
+  var spikes = Map<Size, List<Mark>>()
+  for column, activity in page {
+    // A layer's spikes tend to come together, so each run of them shares a lookup.
+    var rest = activity.fired[..]
+    while rest.first() is some(next) {
+      positions = @positions_showing(next)
+      run = match positions.first() {
+        some(position) => rest.find_where(cell => not @layers[position].has(cell)) else rest.size
+        none => 1
+      }
+
+      for position in positions {
+        first = @layers[position].first
+        edit marks = spikes.get_or_insert(position, [])
+        for cell in rest[..run] { marks.push(Mark { cell: cell - first, column: u8(column) }) }
+      }
+
+      rest = rest[run..]
+    }
   }
 
-  ruler = page.chunks(10).map(ten => "{ten[0].tick}".pad_end(10)).join("")
-  write(labeled("tick", margin, ruler))
+  spikes
+}
 
-  spikes = spikes_by_cell(page)
-  for layer in @layers {
-    start = spikes.partition_point(spike => spike.cell < layer.first)
-    end = spikes.partition_point(spike => spike.cell < layer.first + layer.size())
-    for row in spikes[start..end].chunks_by(spike => spike.cell) {
+fn Chart.positions_showing(self, cell: CellId) -> [Size] {
+  start = @in_cell_order.partition_point(each => @layers[each].first + @layers[each].size() <= cell)
+  end = @in_cell_order.partition_point(each => @layers[each].first <= cell)
+  @in_cell_order[start..end]
+}
+
+// A column for each tick, and a row for each cell that fired on any of them.
+fn Chart.draw_raster<E>(self, page: [Activity], write: fn([u8]) fails E) {
+  ruler = page.chunks(10).map(ten => "{ten[0].tick}".pad_end(10)).join("")
+  write(@labeled("tick", ruler))
+
+  var by_layer = @spikes_by_layer(page)
+  for position in by_layer.keys().sorted() {
+    edit spikes = by_layer.get(position) else panic("it's one of the map's keys")
+    spikes.sort_by_int(spike => spike.cell)
+    for row in spikes.chunks_by(spike => spike.cell) {
       var marks = List.filled(page.size, u8('.'))
       for spike in row { marks[spike.column] = '|' }
-      write(labeled(cell_name(layer, row[0].cell - layer.first), margin, marks.utf8_lossy()))
+      write(@labeled(cell_name(@layers[position], row[0].cell), marks.utf8_lossy()))
     }
   }
 
   if page.any(activity => activity.exceeds(@budget)) {
     marks = page.map(activity => if activity.exceeds(@budget) { "!" } else { " " })
-    write(labeled("overloaded", margin, marks.join("")))
+    write(@labeled("overloaded", marks.join("")))
   }
-}
-
-type Mark { cell: CellId, column: u8 }
-
-fn spikes_by_cell(page: [Activity]) -> List<Mark> {
-  var spikes = List<Mark>()
-  for column, activity in page {
-    for cell in activity.fired { spikes.push(Mark { cell, column: u8(column) }) }
-  }
-
-  spikes.sort_by_int(spike => spike.cell)
-  spikes
 }
 
 fn cell_name(layer: Layer, index: Int) -> Text {
@@ -78,43 +117,39 @@ fn cell_name(layer: Layer, index: Int) -> Text {
 
 // A picture of each layer on each tick, like a strip of film.
 fn Chart.draw_frames<E>(self, page: [Activity], write: fn([u8]) fails E) {
-  var margin = "tick".size
-  for layer in @layers { margin = max(margin, layer.name.size) }
-
   width = @frame_width(page[page.size - 1].tick)
   titles = page.map(activity => "{activity.tick}{if activity.exceeds(@budget) { "!" } else { "" }}")
-  write(labeled("tick", margin, side_by_side(titles, width)))
+  write(@labeled("tick", side_by_side(titles, width)))
 
-  for index, layer in @layers {
-    if index > 0 { write("\n") }
-    pictures = page.map(activity => picture(layer, activity.fired))
+  by_layer = @spikes_by_layer(page)
+  for position, layer in @layers {
+    if position > 0 { write("\n") }
+    var pictures = List.filled(page.size, List.filled(layer.size(), u8('.')))
+    if by_layer.get(position) is some(spikes) {
+      for spike in spikes { pictures[spike.column][spike.cell] = '#' }
+    }
+
     for y in 0..layer.height {
       rows = pictures.map(pixels => pixels[y * layer.width..(y + 1) * layer.width].utf8_lossy())
-      write(labeled(if y == 0 { layer.name } else { "" }, margin, side_by_side(rows, width)))
+      write(@labeled(if y == 0 { layer.name } else { "" }, side_by_side(rows, width)))
     }
   }
 }
 
 // The columns for one frame: room for the widest layer, or for the longest title, and then a gap.
-fn Chart.frame_width(self, last_tick: Int) -> Int {
-  var width = "{last_tick}!".size
-  for layer in @layers { width = max(width, layer.width) }
-  width + 2
-}
+fn Chart.frame_width(self, last_tick: Int) -> Int { max(@widest_layer, "{last_tick}!".size) + 2 }
 
-fn picture(layer: Layer, fired: [CellId]) -> List<u8> {
-  var pixels = List.filled(layer.size(), u8('.'))
-  for cell in fired {
-    if layer.first <= cell < layer.first + layer.size() { pixels[cell - layer.first] = '#' }
+// The last part isn't padded, or each row of a narrow layer would cost as much as the widest's.
+fn side_by_side(parts: [Text], width: Int) -> Text {
+  var line = ""
+  for index, part in parts {
+    while line.size < index * width { line.push(' ') }
+    line.add(part)
   }
 
-  pixels
+  line
 }
 
-fn side_by_side(parts: [Text], width: Int) -> Text {
-  parts.map(part => part.pad_end(width)).join("")
-}
-
-fn labeled(label: Str, margin: Int, body: Str) -> Text {
-  "{label.pad_end(margin)}  {body.trim_end()}\n"
+fn Chart.labeled(self, label: Str, body: Str) -> Text {
+  "{label.pad_end(@margin)}  {body.trim_end()}\n"
 }

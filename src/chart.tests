@@ -10,7 +10,7 @@ fn drawn(style: Style) -> Text {
     Activity { tick: 62, instructions: 9 },
   ]
   var output = List<u8>()
-  Chart { style, layers: network.layers, budget: 9 }.draw(page, bytes => output.extend(bytes))
+  Chart(style, network.layers, budget: 9).draw(page, bytes => output.extend(bytes))
   output.utf8_lossy()
 }
 

@@ -46,12 +46,7 @@ fn run(
   programs = parse_file(programs_file, assemble)
   network = parse_file(network_file, text => read_network(text, programs))
   stimulus = parse_file(stimulus_file, text => read_stimulus(text, network))
-  chart = Chart {
-    style: options.chart,
-    layers: shown_layers(network, options.show),
-    budget: options.budget,
-  }
-
+  chart = Chart(options.chart, shown_layers(network, options.show), options.budget)
   io.with_stdout(write => report.run(network, stimulus, chart, write))
 }
 

@@ -20,6 +20,8 @@ pub data Layer { name: Text, first: CellId, width: Int, height: Int, program: Pr
 
 pub fn Layer.size(self) -> Size { @width * @height }
 
+pub fn Layer.has(self, cell: CellId) -> Bool { @first <= cell < @first + @size() }
+
 pub fn Layer.cell_at(self, x: Int, y: Int) -> CellId {
   require 0 <= x < @width, 0 <= y < @height
 

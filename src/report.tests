@@ -12,7 +12,7 @@ fn output_of(network: Network, stimulus: Str, chart: Chart) -> Text {
 // All that's printed above the totals, for one layer whose cells fire whenever they're woken.
 fn pages_of(style: Style, size: Str, stimulus: Str) -> Text {
   network = read_network("layer eye {size} relay", assemble("program relay\nfire\nend"))
-  output = output_of(network, stimulus, Chart { style, layers: network.layers, budget: 1 })
+  output = output_of(network, stimulus, Chart(style, network.layers, budget: 1))
   output.cut_text("eye: ").0
 }
 
