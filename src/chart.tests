@@ -1,5 +1,6 @@
 import ./assembler { assemble }
 import ./wiring { read_network }
+import ./level
 
 // The cells of eye are 0 to 5, and out is 6.
 fn drawn(style: Style) -> Text {
@@ -39,3 +40,14 @@ test "frames" {
 }
 
 test "no chart" { expect drawn(:off) == "" }
+
+fn ruler_from(first: level.Tick, ticks: Size) -> Text {
+  page = List.filled_by(ticks, column => Activity { tick: level.Tick(first + column) })
+  var output = List<u8>()
+  Chart(:raster, [], budget: 1).draw(page, bytes => output.extend(bytes))
+  output.utf8_lossy().trim_prefix("tick        ").trim_end()
+}
+
+test "a ruler's numbers stay apart when they have ten digits" {
+  expect ruler_from(1_000_000_020, 60) == "1000000020          1000000040          1000000060"
+}
