@@ -51,3 +51,16 @@ fn ruler_from(first: level.Tick, ticks: Size) -> Text {
 test "a ruler's numbers stay apart when they have ten digits" {
   expect ruler_from(1_000_000_020, 60) == "1000000020          1000000040          1000000060"
 }
+
+test "each word of a ruler is the tick that it's over, however many digits that has" {
+  first = max(Int(10).pow(each(0..=9)) - each(0, 1, 10, 40, 50, 59), 0)
+  ticks = each(1, 11, 60)
+  ruler = ruler_from(level.Tick(first), ticks)
+  columns = List
+    .filled_by(ruler.size, column => column)
+    .filter(column => ruler[column] != ' ' and (column == 0 or ruler[column - 1] == ' '))
+  for column in columns { expect ruler[column..].cut(' ').0 == "{first + column}" }
+
+  // No tick is far from a number.
+  for tick in 0..ticks { expect columns.any(column => 0 <= tick - column < 20) }
+}
