@@ -23,6 +23,7 @@
 - Names of programs, labels and layers are ASCII: a letter, and then letters, digits or `_`. Case matters.
 - Spikes that are still on their way when the run ends are dropped.
 - `--show` only changes the chart. The budget and the totals cover every layer.
+- A raster numbers every tenth tick, or every twentieth once they have ten digits.
 - The files are UTF-8. A line that isn't is a mistake, even if it's a comment.
 - A line can end with LF, CR LF or CR.
 - All three files are checked before anything is printed, and only the first mistake is reported. A missing `ticks` line is reported at line 1.

@@ -91,8 +91,7 @@ fn Chart.positions_showing(self, cell: CellId) -> [Size] {
 
 // A column for each tick, and a row for each cell that fired on any of them.
 fn Chart.draw_raster<E>(self, page: [Activity], write: fn([u8]) fails E) {
-  ruler = page.chunks(10).map(ten => "{ten[0].tick}".pad_end(10)).join("")
-  write(@labeled("tick", ruler))
+  write(@labeled("tick", ruler_for(page)))
 
   var by_layer = @spikes_by_layer(page)
   for position in by_layer.keys().sorted() {
@@ -109,6 +108,12 @@ fn Chart.draw_raster<E>(self, page: [Activity], write: fn([u8]) fails E) {
     marks = page.map(activity => if activity.exceeds(@budget) { "!" } else { " " })
     write(@labeled("overloaded", marks.join("")))
   }
+}
+
+fn ruler_for(page: [Activity]) -> Text {
+  // A number of ten digits would touch the next.
+  spacing = if "{page[page.size - 1].tick}".size < 10 { 10 } else { 20 }
+  side_by_side(page.chunks(spacing).map(ticks => "{ticks[0].tick}"), spacing)
 }
 
 fn cell_name(layer: Layer, index: Int) -> Text {
