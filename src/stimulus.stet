@@ -162,14 +162,27 @@ fn Outline.height(self) -> Length {
 
 // The first column that's covered in one of the shape's rows, and one past the last.
 fn Outline.span(self, row: Int) -> (Int, Int) {
+  // A disc covers the cells whose centers are inside it. Distances here are in half cells.
+  claim if self is :disc(diameter) {
+    every column: Int {
+      (across, down) = (2 * column + 1 - diameter, 2 * row + 1 - diameter)
+      (result.0 <= column < result.1) == (across * across + down * down <= diameter * diameter)
+    }
+  }
+
   match self {
     :box(width, _) => (0, width)
     :disc(diameter) => {
-      // A disc covers the cells whose centers are inside it. These distances are in half cells.
       rise = 2 * row + 1 - diameter
       reach = (diameter * diameter - rise * rise).isqrt()
+      proof within_root(reach, diameter * diameter - rise * rise)
       margin = (diameter - reach) / 2
       (margin, diameter - margin)
     }
   }
+}
+
+proof fn within_root(root: Int, square: Int) {
+  require root >= 0, root * root <= square < (root + 1) * (root + 1)
+  claim every each: Int { (each * each <= square) == (-root <= each <= root) }
 }

@@ -74,6 +74,11 @@ type End { layer: Size, x: Coordinate, y: Coordinate }
 
 // A number, or x or y plus a number if it `varies`. `extent` is the layer's width or height.
 type Coordinate { varies: Bool, offset: Int, extent: Int }
+  where -max_cells <= offset <= max_cells and 1 <= extent <= max_cells
+
+spec fn Coordinate.at(self, value: Int) -> Int {
+  if @varies { value + @offset } else { @offset }
+}
 
 fn Plan.read_end(self, line: Line, word: Str) -> End {
   (name, x, y) =
@@ -106,6 +111,24 @@ fn read_coordinate(line: Line, word: Str, variable: Str, extent: Int) -> Coordin
 
 // Finds the values of x, or of y, that put both ends inside their layers.
 fn pair_up(source: Coordinate, target: Coordinate) -> Axis {
+  // Its pairs are those of a run of values, which has every value that fits and no other.
+  spec first = if source.varies {
+    result.source.start - source.offset
+  } else {
+    result.target.start - target.offset
+  }
+
+  claim result.source.start == source.at(first) and result.source.step == Int(source.varies)
+  claim result.target.start == target.at(first) and result.target.step == Int(target.varies)
+  claim every value: Int {
+    fits = 0 <= source.at(value) < source.extent and 0 <= target.at(value) < target.extent
+    if source.varies or target.varies {
+      fits == (0 <= value - first < result.count)
+    } else {
+      result.count == Int(fits)
+    }
+  }
+
   (source_low, source_high) = source.inside_range()
   (target_low, target_high) = target.inside_range()
   low = max(source_low, target_low)
