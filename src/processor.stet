@@ -137,6 +137,7 @@ pub fn Processor.step(edit self) -> Activity {
 
     @cells[id].registers_at(@network, @now) == decayed(cell.code(@network), held, 1)
   } by {
+    // A quiet cell's spell has grown by a tick, which is the same as decaying it once more.
     one_more_tick(cell.code(@network), cell.registers, start.now - cell.last_run)
   }
 
