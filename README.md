@@ -49,7 +49,8 @@ Each run ends with its totals. `../tmp/neuron list cells.asm` shows the programs
 | `--show LAYER` | Chart only this layer. It can be repeated |
 
 The exit code is 1 for a mistake in a file or a layer's name, and 2 for a bad option or a failure to
-read or write. An overloaded tick isn't an error.
+read or write. It's 102 if memory runs out, and 141 if a run's reader leaves early, as `head` does.
+An overloaded tick isn't an error.
 
 ## The processor
 
@@ -142,19 +143,21 @@ Proved, for every program, network and tick. Unless a line rules out a crash, it
 that don't crash.
 - **Order doesn't matter.** On each tick, each cell that any spike reaches runs its layer's program
   once, on the exact sum of them all, from the stimulus and the connections alike. No other cell is
-  changed or counted. Which cells a shape covers is only tested.
+  changed or counted.
+- The ticks when a shape is over its layer, and the cells in each row of a disc, are worked out
+  exactly. Sending a shape's spikes to the right cells, on time and with its weight, is only tested.
 - **A quiet cell decays just as if it had been visited on every tick,** however long the spell, and
   each register by its own `decay` or `leak`. Decay never strengthens a value or takes it past zero.
 - **A spike crosses each of its cell's connections once, after exactly that connection's delay,** and
   nothing else crosses one. Each cell has all the connections that the table's rows give it, and no
-  others. Reading a row, finding the `x` and `y` that it covers, and numbering each layer's first
-  cell are only tested.
+  others, and a row covers just the `x` and `y` that put both ends inside their layers. Reading the
+  rows and layers from their text, and numbering each layer's first cell, are only tested.
 - **A tick's count is exactly the instructions that ran on it.** Every tick of the stimulus is run.
   Unless the output fails, each that's over the budget has its line passed on to be printed, and no
   other does. Reading `--budget`, wording the line, and printing it once and in order are only tested.
 - **Each instruction does what the table above says,** as [src/semantics.stet](src/semantics.stet)
   states it. So `in`, `add`, `sub` and `scale` give the exact answer if it fits, and otherwise the
-  nearest limit. Turning a program's text into bytes is only tested.
+  nearest limit. The opcodes' numbers, and turning a program's text into bytes, are only tested.
 - **A cell's program can't crash or loop forever,** and a run costs at most the program's length.
 - No text can crash the assembler or the stimulus reader, and no bytes can crash the loader. A valid
   instruction's bytes decode to that instruction, and a program that loads is just its bytes, decoded.
@@ -171,7 +174,9 @@ Only tested:
   delays have tests of their own.
 - That a valid file is accepted and a mistake is reported at its line, and that no network file
   crashes its reader.
-- That quiet cells take no time, and that the largest network runs. A busy network of four million
-  cells ran about 30 million programs a second on one core. With every connection in use and every
-  cell firing, a tick took over a second, and 20 ticks took 1.6 GB. Each spike that's still on its way
-  takes 8 bytes, so long delays in a busy network need more.
+- That quiet cells, and shapes that are outside their layer, take no time, and that a chart takes
+  about as long as the run and its text.
+- That the largest network runs. A busy network of four million cells ran about 30 million programs a
+  second on one core. With every connection in use and every cell firing, a tick took over a second,
+  and 20 ticks took 1.6 GB. Each spike that's still on its way takes 8 bytes, so long delays in a busy
+  network need more. So does a chart: a raster of four million cells that fire on every tick took 3.6 GB.
