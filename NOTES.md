@@ -1,10 +1,6 @@
 # Notes
 
 ## Open questions
-- **What should an overloaded tick do, besides being reported?** SPEC.md doesn't say. Here it still runs to its end, as if the processor's clock had slipped, so the budget never changes which cells fire. Cutting it short would make the result depend on the order of the cells.
-- **May a program decay a register only sometimes, or twice?** Then decay after a quiet spell couldn't equal decay tick by tick. So decays have to come first in a program, at most one for each register, and any other program is refused.
-- **How large is the processor?** SPEC.md gives no instruction set, word size or budget. They're invented here, and README.md lists them.
-- **Should the ring have a limit?** It has none, so long delays in a busy network can use up the memory: 16,384 cells that always fire, with a delay of 65,535, took 1.3 GB by tick 10,000. A limit would have to stop the run or drop spikes.
 - **Should a run that's killed still report its overloaded ticks?** A terminal gets each page's at once. Output to a file or a pipe is buffered, so Ctrl-C loses its last part. Flushing after each overloaded tick would cost a write for each.
 
 ## Rules that must always hold
@@ -15,8 +11,15 @@
 5. A cell runs once on each tick when a spike reaches it, and costs nothing on any other.
 6. A sum that's too large stops at the register's limit, and never wraps round to the other sign.
 7. No cell's program can hang or crash the emulator, and a mistake in a file is reported with its line.
+8. Each opcode has the number that README.md gives it, since students write `bytes` lines from that table.
+9. A shape keeps moving, however far it has gone.
+10. Every layer that `--show` names is charted, in the order named.
 
 ## Other rules
+- An overloaded tick runs to its end, so the budget never changes which cells fire, and the exit code is 0.
+- Decays come first in a program, at most one for each register, since rule 2 couldn't hold otherwise. Any other program is refused.
+- The instruction set, the word size, the default budget and the processor's sizes are those in README.md.
+- The ring has no limit. No spike is dropped to save memory, and a run that uses it all stops with 102.
 - A cell runs if any spike reaches it, even if the weights add up to 0.
 - A cell spikes at most once on a tick, however many `fire` instructions it runs. Each still costs 1.
 - Rows that connect the same two cells all count, and so do shapes that overlap.
