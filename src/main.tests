@@ -1,5 +1,6 @@
 // These tests run the real main on a simulated machine.
 import random
+import system { FakeDisk, FakeEnv }
 import server/scenarios { CommandResult, run_command, write_file }
 import ./model_command { any_experiment }
 
@@ -200,4 +201,48 @@ test "the whole output agrees with a slow model's" (seed: u64) with scenarios {
         == CommandResult { stdout: experiment.output(style.name) }
     }
   })
+}
+
+// A file or a pipe only has what's been flushed. `flushed_at` has its size after each flush.
+shared type BufferedOutput { written: List<u8> = [], flushed_at: List<Size> = [] }
+
+BufferedOutput is Stdout {
+  fn write(edit self, data: [u8]) { @written.extend(data) }
+
+  fn flush(edit self) -> Stdout.flush {
+    @flushed_at.push(@written.size)
+    :done
+  }
+
+  fn write_unbuffered(edit self, _data: [u8], _more_ms: Int) -> Stdout.write_unbuffered {
+    panic("a run only writes to the buffer")
+  }
+}
+
+test "the output so far is flushed at the end of each page that has an overload" (seed: u64)
+    with Stdout = BufferedOutput {},
+      Env = FakeEnv.new(),
+      Fs, Disk, FileInfo, FileControl = FakeDisk.new() {
+  set_time_limit(120s)
+  var rng = random.new(seed)
+  experiment = any_experiment(edit rng)
+  Fs.files["cells"] = experiment.design.programs_text().into_bytes()
+  Fs.files["net"] = experiment.design.network_text().into_bytes()
+  Fs.files["bars"] = experiment.stimulus_text().into_bytes()
+  for style in Style.all {
+    Env.arguments = "run cells net bars --chart {style.name} {experiment.options()}".words()
+      .map(word => copy word)
+    Stdout.written = []
+    Stdout.flushed_at = []
+    expect main() == 0
+
+    // There may be other flushes, since io.with_stdout makes its own in a long output.
+    var expected = ""
+    for delivery in experiment.deliveries(style.name) {
+      expected.add(delivery)
+      expect Stdout.flushed_at.has(expected.size)
+    }
+
+    expect Stdout.written == expected.bytes
+  }
 }

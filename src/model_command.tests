@@ -88,10 +88,18 @@ fn Experiment.play(self) -> List<Expected> {
   ticks
 }
 
-pub fn Experiment.output(self, style: Str) -> Text {
+pub fn Experiment.output(self, style: Str) -> Text { @deliveries(style).join("") }
+
+// The output, cut after each page that has an overloaded tick. The last piece has the totals.
+pub fn Experiment.deliveries(self, style: Str) -> List<Text> {
   ticks = @play()
-  page_size = if style == "frames" { 88 / @frame_width(@ticks - 1) } else { 60 }
-  var lines = List<Text>()
+  page_size = match style {
+    "raster" => 60
+    "frames" => 88 / @frame_width(@ticks - 1)
+    else => 1
+  }
+
+  var lines = List<Text>(), deliveries = List<Text>()
   for first in 0..@ticks by page_size {
     page = ticks[first..].first_items(page_size)
     if style == "raster" { lines.append(@raster(page, first)) }
@@ -105,10 +113,17 @@ pub fn Experiment.output(self, style: Str) -> Text {
     }
 
     if style != "off" and lines.last() != "" { lines.push("") }
+    if page.any(tick => tick.instructions > @budget) {
+      deliveries.push(joined(lines))
+      lines.clear()
+    }
   }
 
-  (lines + @totals(ticks)).map(line => "{line}\n").join("")
+  deliveries.push(joined(lines + @totals(ticks)))
+  deliveries
 }
+
+fn joined(lines: [Text]) -> Text { lines.map(line => "{line}\n").join("") }
 
 fn Experiment.layers(self) -> List<Int> {
   if @shown.is_empty() { List.filled_by(@design.grids.size, layer => layer) } else { @shown }
