@@ -1,12 +1,9 @@
 # Notes
 
-## Open questions
-- **Should a run that's killed still report its overloaded ticks?** A terminal gets each page's at once. Output to a file or a pipe is buffered, so Ctrl-C loses its last part. Flushing after each overloaded tick would cost a write for each.
-
 ## Rules that must always hold
 1. The order in which spikes reach a cell on one tick never changes what it does.
 2. A cell that was quiet for a while has decayed exactly as much as if it had decayed on every tick.
-3. Every tick that goes over the instruction budget is reported, and no other tick is.
+3. Every tick that goes over the instruction budget is reported, and no other tick is. Each one on a finished page is reported once and in order, wherever the output goes, even if the run is then stopped.
 4. A spike arrives once, exactly as many ticks later as its connection says.
 5. A cell runs once on each tick when a spike reaches it, and costs nothing on any other.
 6. A sum that's too large stops at the register's limit, and never wraps round to the other sign.
@@ -14,11 +11,13 @@
 8. Each opcode has the number that README.md gives it, since students write `bytes` lines from that table.
 9. A shape keeps moving, however far it has gone.
 10. Every layer that `--show` names is charted, in the order named.
+11. When the output is flushed never changes the text of a run that finishes.
 
 ## Other rules
 - An overloaded tick runs to its end, so the budget never changes which cells fire, and the exit code is 0.
 - Decays come first in a program, at most one for each register, since rule 2 couldn't hold otherwise. Any other program is refused.
 - The instruction set, the word size, the default budget and the processor's sizes are those in README.md.
+- Only a page that has an overloaded tick costs an extra write. If that write fails, the run ends there.
 - The ring has no limit. No spike is dropped to save memory, and a run that uses it all stops with 102.
 - A cell runs if any spike reaches it, even if the weights add up to 0.
 - A cell spikes at most once on a tick, however many `fire` instructions it runs. Each still costs 1.

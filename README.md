@@ -52,6 +52,12 @@ The exit code is 1 for a mistake in a file or a layer's name, and 2 for a bad op
 read or write. It's 102 if memory runs out, and 141 if a run's reader leaves early, as `head` does.
 An overloaded tick isn't an error.
 
+A run is printed a page at a time. A page is 60 ticks of a raster, the frames that fit side by side,
+or one tick with `--chart off`. If it has an overloaded tick, then that page, its overload lines and
+everything before them reach the file or pipe before the next tick runs. So however a run is stopped,
+only the page in progress can lose its overloads. Pages with none may be lost too, if they come after
+the last overload.
+
 ## The processor
 
 On each tick, from 0, it adds up the spikes that arrive at each cell, and then runs those cells'

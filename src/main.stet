@@ -47,7 +47,11 @@ fn run(
   network = parse_file(network_file, text => read_network(text, programs))
   stimulus = parse_file(stimulus_file, text => read_stimulus(text, network))
   chart = Chart(options.chart, shown_layers(network, options.show), options.budget)
-  io.with_stdout(write => report.run(network, stimulus, chart, write))
+  io.with_stdout(write => report.run(network, stimulus, chart, write, flush_stdout))
+}
+
+fn flush_stdout() {
+  if Stdout.flush() is :failed(reason) { fail io.error("standard output", reason) }
 }
 
 fn shown_layers(network: Network, names: [Text]) -> List<Layer> {

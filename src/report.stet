@@ -5,7 +5,14 @@ import ./network { Network }
 import ./processor { Activity, Processor }
 import ./stimulus { Stimulus }
 
-pub fn run<E>(network: Network, take stimulus: Stimulus, chart: Chart, write: fn([u8]) fails E) {
+// `write` may keep its bytes in a buffer until `flush` is called.
+pub fn run<E>(
+  network: Network,
+  take stimulus: Stimulus,
+  chart: Chart,
+  write: fn([u8]) fails E,
+  flush: fn() fails E,
+) {
   // Every tick of the stimulus is run, and is on a page that's drawn.
   claim if succeeds { Processor.step.calls.size == old stimulus.ticks }
   claim after Processor.step returned tick {
@@ -31,7 +38,13 @@ pub fn run<E>(network: Network, take stimulus: Stimulus, chart: Chart, write: fn
     page = run_page(edit processor, edit stimulus, network, min(page_size, ticks - first))
     chart.draw(page, write)
     overloads = write_overloads(page, chart.budget, write)
-    if overloads > 0 and chart.style != :off { write("\n") }
+    if overloads > 0 {
+      if chart.style != :off { write("\n") }
+
+      // The run may be stopped before there's enough output to fill the buffer.
+      flush()
+    }
+
     totals.add(page, overloads)
   }
 

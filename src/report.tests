@@ -5,8 +5,24 @@ import ./wiring { read_network }
 
 fn output_of(network: Network, stimulus: Str, chart: Chart) -> Text {
   var output = List<u8>()
-  run(network, read_stimulus(stimulus, network), chart, bytes => output.extend(bytes))
+  run(network, read_stimulus(stimulus, network), chart, bytes => output.extend(bytes), () => {})
   output.utf8_lossy()
+}
+
+test "only a page with an overload costs a flush" {
+  network = read_network("layer eye 3x1 relay", assemble("program relay\nfire\nend"))
+  stimulus = read_stimulus("ticks 200\nbox eye 2x1\nbox eye 3x1 from 70 until 73", network)
+  (style, budget, expected) = each(
+    (Style.raster, 2, 1),
+    (:frames, 2, 1),
+    (:off, 2, 3),
+    (:raster, 3, 0),
+    (:frames, 3, 0),
+    (:off, 3, 0),
+  )
+  var flushes = 0
+  run(network, stimulus, Chart(style, network.layers, budget), _ => {}, () => { flushes += 1 })
+  expect flushes == expected
 }
 
 // All that's printed above the totals, for one layer whose cells fire whenever they're woken.

@@ -17,6 +17,13 @@ printf 'tick %d overloaded: 3 instructions, budget 2\n' 0 1 > expected
 timeout -s INT -k 5 2 "$PROGRAM" run cells net stimulus --budget 2 --chart off > out || true
 compare 'after Ctrl-C'
 
+# If those lines can't be delivered, the run ends there, with the usual code for a full disk.
+code=0
+timeout 20 "$PROGRAM" run cells net stimulus --budget 2 --chart off > /dev/full 2> out || code=$?
+echo "exit $code" >> out
+printf 'neuron: "standard output": the disk is full\nexit 2\n' > expected
+compare 'on a full disk'
+
 # Takes a chart, the ticks in two of its pages, and where the output goes. The second page has an
 # overloaded tick. The tick after that page has 10^11 spikes, so it's still running at the kill.
 kill_after_two_pages() {
