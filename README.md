@@ -161,6 +161,8 @@ that don't crash.
 - **A tick's count is exactly the instructions that ran on it.** Every tick of the stimulus is run.
   Unless the output fails, each that's over the budget has its line passed on to be printed, and no
   other does. Reading `--budget`, wording the line, and printing it once and in order are only tested.
+- Once a page is drawn, no other tick runs until its overload lines have been passed on and a flush
+  has been asked for. That the flush reaches the file or pipe, and a page's length, are only tested.
 - **Each instruction does what the table above says,** as [src/semantics.stet](src/semantics.stet)
   states it. So `in`, `add`, `sub` and `scale` give the exact answer if it fits, and otherwise the
   nearest limit. The opcodes' numbers, and turning a program's text into bytes, are only tested.
@@ -178,6 +180,8 @@ Only tested:
   command's whole output is compared with that of a slow model, which decays every cell on every tick.
   So are the cells' registers, with delays of up to 700 ticks. Discs, wide layers and the longest
   delays have tests of their own.
+- That a run which is killed or stopped by Ctrl-C has delivered each finished page that has an
+  overload, and that no other page costs a flush.
 - That a valid file is accepted and a mistake is reported at its line, and that no network file
   crashes its reader.
 - That quiet cells, and shapes that are outside their layer, take no time, and that a chart takes

@@ -29,11 +29,21 @@ pub fn run<E>(
     }
   }
 
+  // Before another tick runs, each overload on a page that was drawn has been written and flushed.
+  claim before Processor.step(_) {
+    after Chart.draw(_, page, _) returned _ {
+      every tick in page { is_reported(tick, chart.budget) }
+    }
+  }
+
+  claim before Processor.step(_) { is_flushed() }
+
   var processor = Processor(network), totals = Totals {}
   ticks = Int(stimulus.ticks)
   page_size = chart.page_size(ticks)
   for first in 0..ticks by page_size {
     invariant Processor.step.calls.size == first
+    invariant is_flushed()
 
     page = run_page(edit processor, edit stimulus, network, min(page_size, ticks - first))
     chart.draw(page, write)
@@ -42,7 +52,7 @@ pub fn run<E>(
       if chart.style != :off { write("\n") }
 
       // The run may be stopped before there's enough output to fill the buffer.
-      flush()
+      flush_output(flush)
     }
 
     totals.add(page, overloads)
@@ -87,6 +97,10 @@ spec fn is_reported(tick: Activity, budget: Int) -> Bool {
     or any write_line(line, _) returned _ { line == overload_line(tick, budget) }
 }
 
+spec fn is_flushed() -> Bool {
+  after write_line returned _ { flush_output returned _ }
+}
+
 // Returns how many there were.
 fn write_overloads<E>(page: [Activity], budget: Int, write: fn([u8]) fails E) -> Size {
   claim if succeeds {
@@ -111,8 +125,9 @@ fn write_overloads<E>(page: [Activity], budget: Int, write: fn([u8]) fails E) ->
   lines.size
 }
 
-// A claim can't name the calls of `write`, so it names these.
+// A claim can't name the calls of `write` or `flush`, so it names these.
 fn write_line<E>(line: Str, write: fn([u8]) fails E) { write(line) }
+fn flush_output<E>(flush: fn() fails E) { flush() }
 
 fn overload_lines(page: [Activity], budget: Int) -> List<Text> {
   // No overloaded tick is left out.
