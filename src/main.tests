@@ -139,6 +139,70 @@ test "every overloaded tick is reported, from the first to the last" with scenar
   })
 }
 
+test "overloads on the last tick of a page and on the first" with scenarios {
+  stimulus = """
+    ticks 125
+    box eye 3x1 from 59 until 60
+    box eye 2x1 from 60 until 62
+    box eye 3x1 from 120 until 121
+    """
+  expected = """
+    tick        0         10        20        30        40        50
+    eye[0,0]    ...........................................................|
+    eye[1,0]    ...........................................................|
+    eye[2,0]    ...........................................................|
+    overloaded                                                             !
+
+    tick 59 overloaded: 3 instructions, budget 2
+
+    tick        60        70        80        90        100       110
+    eye[0,0]    ||..........................................................
+    eye[1,0]    ||..........................................................
+
+    tick        120
+    eye[0,0]    |....
+    eye[1,0]    |....
+    eye[2,0]    |....
+    overloaded  !
+
+    tick 120 overloaded: 3 instructions, budget 2
+
+    eye: 10 spikes
+    125 ticks, 10 cell runs, 10 instructions
+    2 ticks overloaded: the busiest ran 3 instructions, budget 2
+
+    """
+  with_tool(() => {
+    write_file("cells", "program relay\n  fire\nend")
+    write_file("net", "layer eye 3x1 relay")
+    write_file("scene", stimulus)
+    expect run_command("run cells net scene --budget 2") == CommandResult { stdout: expected }
+  })
+}
+
+test "the default budget is 10,000" with scenarios {
+  stimulus = """
+    ticks 4
+    box eye 300x256 until 1
+    box eye 100x100 from 1 until 2
+    box eye 101x100 from 3
+    """
+  expected = """
+    tick 0 overloaded: 76,800 instructions, budget 10,000
+    tick 3 overloaded: 10,100 instructions, budget 10,000
+    eye: 96,900 spikes
+    4 ticks, 96,900 cell runs, 96,900 instructions
+    2 ticks overloaded: the busiest ran 76,800 instructions, budget 10,000
+
+    """
+  with_tool(() => {
+    write_file("cells", "program relay\n  fire\nend")
+    write_file("net", "layer eye 300x256 relay")
+    write_file("scene", stimulus)
+    expect run_command("run cells net scene --chart off") == CommandResult { stdout: expected }
+  })
+}
+
 test "a large budget is kept to the instruction" with scenarios {
   with_tool(() => {
     write_file("long", "program long\n{"add v 1\n".repeat(256)}end")
