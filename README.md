@@ -105,7 +105,8 @@ were. They have to come first in a program, with at most one for each of `v`, `a
 only go forward, and a program has at most 256 instructions.
 
 An instruction is four bytes, laid out as the top of [src/instruction.stet](src/instruction.stet)
-says. You can also write one by hand: `bytes 58 00 00 04` is `add v in`.
+says, and the registers `v`, `a`, `b`, `c` and `in` are 0 to 4. You can also write one by hand:
+`bytes 58 00 00 04` is `add v in`.
 
 ### Network
 
@@ -165,7 +166,8 @@ that don't crash.
   has been asked for. That the flush reaches the file or pipe, and a page's length, are only tested.
 - **Each instruction does what the table above says,** as [src/semantics.stet](src/semantics.stet)
   states it. So `in`, `add`, `sub` and `scale` give the exact answer if it fits, and otherwise the
-  nearest limit. The opcodes' numbers, and turning a program's text into bytes, are only tested.
+  nearest limit. Each has the opcode that the table gives it. The registers' numbers, and turning a
+  program's text into bytes, are only tested.
 - **A cell's program can't crash or loop forever,** and a run costs at most the program's length.
 - No text can crash the assembler or the stimulus reader, and no bytes can crash the loader. A valid
   instruction's bytes decode to that instruction, and a program that loads is just its bytes, decoded.

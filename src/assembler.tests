@@ -13,6 +13,14 @@ test "every form of instruction" {
   expect bytes_of("bytes c0 01 00 00\nbytes 10000000") == "c0010000 10000000"
 }
 
+test "each register has its number, on either side of an instruction" {
+  registers = ["v", "a", "b", "c", "in"]
+  (left, right) = (each(0..5), each(0..5))
+  expected = "{(0x48 + left).hex(2)}0000{right.hex(2)}"
+  expect bytes_of("set {registers[left]} {registers[right]}") == expected
+  expect bytes_of("bytes {expected}") == expected
+}
+
 test "comments, tabs and a file from Windows" {
   expect assemble("\u{feff}# cells\r\nprogram p\r\n\tfire # always\r\nend\r\n").keys() == ["p"]
 }

@@ -40,6 +40,25 @@ pub table Op | form: Form {
   jump       | :goto
 }
 
+// The numbers in README.md's table, which students write `bytes` lines from.
+spec fn opcode_of(op: Op) -> Int {
+  match op {
+    :halt => 0x0
+    :fire => 0x1
+    :decay => 0x2
+    :leak => 0x3
+    :set => 0x4
+    :add => 0x5
+    :sub => 0x6
+    :scale => 0x7
+    :min => 0x8
+    :max => 0x9
+    :below => 0xa
+    :atleast => 0xb
+    :jump => 0xc
+  }
+}
+
 // A cell keeps the first four between runs. The last starts each run as the sum of its spikes.
 pub table Register | word: Str {
   v                | "v"
@@ -71,6 +90,7 @@ pub fn Instruction.is_valid(self) -> Bool {
 
 pub fn Instruction.encode(self) -> [u8; instruction_bytes] {
   claim if @is_valid() { decode(result) == self }
+  claim result[0] / 16 == opcode_of(@op)
 
   (mode, operand) = match @operand {
     :number(number) => (0, u16.wrap(number))
@@ -83,6 +103,7 @@ pub fn Instruction.encode(self) -> [u8; instruction_bytes] {
 // Returns none for bytes that aren't an instruction.
 pub fn decode(bytes: [u8; instruction_bytes]) -> Instruction? {
   claim if result is some(instruction) { instruction.is_valid() }
+  claim if result is some(instruction) { bytes[0] / 16 == opcode_of(instruction.op) }
 
   [head, skip, high, low] = bytes
   bits = 256 * u16(high) + low

@@ -39,6 +39,87 @@ test "list shows each instruction's bytes" with scenarios {
   })
 }
 
+test "a listing of all thirteen instructions" with scenarios {
+  programs = """
+    program all
+      decay v 32
+      leak a 3
+      set b -2
+      add v in
+      sub v b
+      scale c 128
+      min v 300
+      max in a
+      below v 100 out
+      atleast a c rest
+      fire
+      jump out
+    rest:
+      halt
+    out:
+    end
+    """
+  expected = """
+    program all
+        0  20 00 00 20  decay v 32
+        1  31 00 00 03  leak a 3
+        2  42 00 ff fe  set b -2
+        3  58 00 00 04  add v in
+        4  68 00 00 02  sub v b
+        5  73 00 00 80  scale c 128
+        6  80 00 01 2c  min v 300
+        7  9c 00 00 01  max in a
+        8  a0 04 00 64  below v 100 -> 13
+        9  b9 02 00 03  atleast a c -> 12
+       10  10 00 00 00  fire
+       11  c0 01 00 00  jump -> 13
+       12  00 00 00 00  halt
+
+    """
+  with_tool(() => {
+    write_file("cells", programs)
+    expect run_command("list cells") == CommandResult { stdout: expected }
+  })
+}
+
+test "a program that's written in bytes runs as its opcodes say" with scenarios {
+  programs = """
+    program hand
+      bytes 48 00 00 04  # set v in
+      bytes 60 00 00 14  # sub v 20
+      bytes 70 00 00 80  # scale v 128
+      bytes 80 00 00 32  # min v 50
+      bytes 90 00 00 0a  # max v 10
+      bytes a0 02 00 28  # below v 40, to the end
+      bytes b0 01 00 29  # atleast v 41, to the end
+      bytes 10 00 00 00  # fire
+    end
+    """
+  stimulus = """
+    ticks 1
+    box eye 1x1 at 0,0 weight 99
+    box eye 1x1 at 1,0 weight 100
+    box eye 1x1 at 2,0 weight 101
+    box eye 1x1 at 3,0 weight 102
+    """
+  expected = """
+    tick        0
+    eye[1,0]    |
+    eye[2,0]    |
+
+    eye: 2 spikes
+    1 tick, 4 cell runs, 29 instructions
+    0 ticks overloaded: the busiest ran 29 instructions, budget 10,000
+
+    """
+  with_tool(() => {
+    write_file("cells", programs)
+    write_file("net", "layer eye 4x1 hand")
+    write_file("scene", stimulus)
+    expect run_command("run cells net scene") == CommandResult { stdout: expected }
+  })
+}
+
 test "a mistake names its file and line" with scenarios {
   with_tool(() => {
     write_file("bad", "\noops")
