@@ -151,8 +151,9 @@ that don't crash.
 - **Order doesn't matter.** On each tick, each cell that any spike reaches runs its layer's program
   once, on the exact sum of them all, from the stimulus and the connections alike. No other cell is
   changed or counted.
-- The ticks when a shape is over its layer, and the cells in each row of a disc, are worked out
-  exactly. Sending a shape's spikes to the right cells, on time and with its weight, is only tested.
+- The ticks when a shape is over its layer, and the `x` and `y` that it covers on each, are worked out
+  exactly, however far it has moved. Sending those cells their spikes, once each, on time and with
+  the shape's weight, is only tested.
 - **A quiet cell decays just as if it had been visited on every tick,** however long the spell, and
   each register by its own `decay` or `leak`. Decay never strengthens a value or takes it past zero.
 - **A spike crosses each of its cell's connections once, after exactly that connection's delay,** and
@@ -180,8 +181,8 @@ isn't proved to be in range is checked at run time, so a slip there would stop t
 Only tested:
 - The charts, the totals, the options and the shapes. For random programs, networks and boxes, the
   command's whole output is compared with that of a slow model, which decays every cell on every tick.
-  So are the cells' registers, with delays of up to 700 ticks. Discs, wide layers and the longest
-  delays have tests of their own.
+  So are the cells' registers, with delays of up to 700 ticks. Discs, wide layers, shapes that
+  travel millions of cells and the longest delays have tests of their own.
 - That a run which is killed or stopped by Ctrl-C has delivered each finished page that has an
   overload, and that no other page costs a flush.
 - That a valid file is accepted and a mistake is reported at its line, and that no network file

@@ -324,6 +324,35 @@ test "the default chart is a raster of every layer" with scenarios {
   })
 }
 
+test "a dot crosses the whole of a wide eye" with scenarios {
+  expected = """
+    tick        0         10        20        30        40        50
+
+    tick        60        70        80        90        100       110
+
+    tick        120       130       140       150       160       170
+
+    tick        180       190       200       210       220       230
+
+    tick        240       250       260       270       280       290
+
+    tick        300
+    out[0,0]    |....
+
+    eye: 300 spikes
+    out: 1 spike
+    305 ticks, 301 cell runs, 301 instructions
+    0 ticks overloaded: the busiest ran 1 instruction, budget 10,000
+
+    """
+  with_tool(() => {
+    write_file("cells", "program relay\n  fire\nend")
+    write_file("net", "layer eye 300x1 relay\nlayer out 1x1 relay\neye[299,0] out[0,0] 100 1")
+    write_file("scene", "ticks 305\nbox eye 1x1 move 1,0")
+    expect run_command("run cells net scene --show out") == CommandResult { stdout: expected }
+  })
+}
+
 test "--show chooses the layers" with scenarios {
   with_tool(() => {
     expect run_command("run cells net bar --show out").stdout

@@ -135,15 +135,38 @@ pub fn Stimulus.play(edit self, tick: Tick, layers: [Layer], send: fn(CellId, Le
 }
 
 fn Shape.cover(self, tick: Tick, layer: Layer, send: fn(CellId, Level)) {
+  // It picks all the cells that the shape has moved onto, however far that is, and no others.
+  claim before Layer.cell_at(_, x, y) { @is_over(tick, x, y) }
+  claim every y in 0..layer.height { @is_row_picked(tick, y, layer.width) }
+
   moves = Int((tick - @from) / @period)
   left = @at.0 + moves * @move.0
   top = @at.1 + moves * @move.1
   for y in max(top, 0)..min(top + @outline.height(), layer.height) {
+    invariant every row in 0..y { @is_row_picked(tick, row, layer.width) }
+
     (start, end) = @outline.span(y - top)
     for x in max(left + start, 0)..min(left + end, layer.width) {
+      invariant every column in max(left + start, 0)..x { is_picked(column, y) }
+
       send(layer.cell_at(x, y), @weight)
     }
   }
+}
+
+spec fn Shape.is_over(self, tick: Int, x: Int, y: Int) -> Bool {
+  moves = (tick - @from) / @period
+  (column, row) = (x - @at.0 - moves * @move.0, y - @at.1 - moves * @move.1)
+  0 <= row < @outline.height() and @outline.row_has(row, column)
+}
+
+spec fn Shape.is_row_picked(self, tick: Int, y: Int, width: Int) -> Bool {
+  every x in 0..width { not @is_over(tick, x, y) or is_picked(x, y) }
+}
+
+// A claim can't name the calls of `send`, so this names the call that finds each one's cell.
+spec fn is_picked(x: Int, y: Int) -> Bool {
+  any Layer.cell_at(_, column, row) returned _ { column == x and row == y }
 }
 
 fn Outline.width(self) -> Length {
@@ -160,15 +183,21 @@ fn Outline.height(self) -> Length {
   }
 }
 
-// The first column that's covered in one of the shape's rows, and one past the last.
-fn Outline.span(self, row: Int) -> (Int, Int) {
-  // A disc covers the cells whose centers are inside it. Distances here are in half cells.
-  claim if self is :disc(diameter) {
-    every column: Int {
+// A disc covers the cells whose centers are inside it. Distances here are in half cells.
+spec fn Outline.row_has(self, row: Int, column: Int) -> Bool {
+  opaque
+  match self {
+    :box(width, _) => 0 <= column < width
+    :disc(diameter) => {
       (across, down) = (2 * column + 1 - diameter, 2 * row + 1 - diameter)
-      (result.0 <= column < result.1) == (across * across + down * down <= diameter * diameter)
+      across * across + down * down <= diameter * diameter
     }
   }
+}
+
+// The first column that's covered in one of the shape's rows, and one past the last.
+fn Outline.span(self, row: Int) -> (Int, Int) {
+  claim every column: Int { (result.0 <= column < result.1) == @row_has(row, column) }
 
   match self {
     :box(width, _) => (0, width)

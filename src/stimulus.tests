@@ -62,6 +62,23 @@ test "a slow shape is still on time at the end of the clock" {
   expect seen == ["0 at 70000", "3 at 4000069999", "4 at 4000070000", "4 at 4294967293"]
 }
 
+// A disc of this size is a square without its corners, so a slip of one cell changes the picture.
+test "a shape is in the right place however far it has come, from any side" {
+  (outline, picture) = each(("box eye 4x4", "1111111111111111"), ("disc eye 4", "0110111111110110"))
+  (dx, dy) = (each(-1, 0, 1), each(-1, 0, 1))
+  (moves, speed, period) =
+    each((257, 1, 1), (65_537, 63, 3), (4_194_303, 1, 1_000), (1, 4_194_303, 70_000))
+  network = eye("4x4")
+  distance = moves * speed
+  path = "at {-dx * distance},{-dy * distance} move {dx * speed},{dy * speed} every {period} from 9"
+  var stimulus = read_stimulus("ticks 4294967295\n{outline} {path}", network)
+  for tick in [9 + moves * period, 9 + (moves + 1) * period - 1] {
+    var counts = List.filled(16, 0)
+    stimulus.play(Tick(tick), network.layers, (cell, _) => { counts[cell] += 1 })
+    expect counts.map(count => "{count}").join("") == picture
+  }
+}
+
 type Near = Int where -12 <= it <= 12
 type Slow = Int where -3 <= it <= 3
 type Few = Int where 1 <= it <= 6

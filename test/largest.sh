@@ -25,6 +25,19 @@ printf 'ticks 10000000\nbox eye 1x1 until 1\n' > stimulus
 run
 expect_line '10,000,000 ticks, 10,000 cell runs, 30,000 instructions'
 
+# Takes a size, the last cell's place and a move. A dot crosses the longest eye that leaves room for
+# one more cell, which hears only from that last one.
+cross() {
+  printf 'layer eye %s relay\nlayer out 1x1 relay\neye[%s] out[0,0] 1 1\n' "$1" "$2" > net
+  printf 'ticks 4194304\nbox eye 1x1 move %s\n' "$3" > stimulus
+  run
+  expect_line 'eye: 4,194,303 spikes'
+  expect_line 'out: 1 spike'
+}
+
+cross 4194303x1 4194302,0 1,0
+cross 1x4194303 0,4194302 0,1
+
 # Long files, with a layer, a row and a shape for each of 200,000 cells.
 seq 200000 | awk '{ print "layer n" $1 " 1x1 relay"; if ($1 > 1) print "n" $1 "[0,0] n1[0,0] 1 1" }' > net
 seq 200000 | awk '{ print "box n" $1 " 1x1 from " $1 " until " $1 + 1 }' > stimulus
