@@ -172,6 +172,8 @@ that don't crash.
 - **A cell's program can't crash or loop forever,** and a run costs at most the program's length.
 - No text can crash the assembler or the stimulus reader, and no bytes can crash the loader. A valid
   instruction's bytes decode to that instruction, and a program that loads is just its bytes, decoded.
+- The chart is given every layer that `--show` names, in the order named, and no others. Reading the
+  options, and drawing the layers in that order, are only tested.
 - Unless the output fails, every tick is on a page that's passed to the chart. Drawing that page is
   only tested.
 

@@ -43,6 +43,11 @@ fn run(
   stimulus_file: cli.File,
   options: RunOptions,
 ) {
+  // The chart gets every layer that --show names, in that order, and no others.
+  claim before Chart.new(_, layers, _) {
+    options.show.is_empty() or are_named(layers, options.show)
+  }
+
   programs = parse_file(programs_file, assemble)
   network = parse_file(network_file, text => read_network(text, programs))
   stimulus = parse_file(stimulus_file, text => read_stimulus(text, network))
@@ -52,6 +57,10 @@ fn run(
 
 fn flush_stdout() {
   if Stdout.flush() is :failed(reason) { fail io.error("standard output", reason) }
+}
+
+spec fn are_named(layers: [Layer], names: [Text]) -> Bool {
+  layers.size == names.size and every position, layer in layers { layer.name == names[position] }
 }
 
 fn shown_layers(network: Network, names: [Text]) -> List<Layer> {

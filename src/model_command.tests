@@ -31,7 +31,10 @@ pub fn any_experiment(edit rng: Rng) -> Experiment {
     bars: List.filled_by(6, _ => any_bar(edit rng, layers, ticks)),
     ticks,
     budget: 1 + rng.below(60),
-    shown: List.filled_by(rng.below(3), _ => rng.below(layers)),
+    shown: List.filled_by(
+      if rng.chance(0.3) { 0 } else { 1 + rng.below(6) },
+      _ => rng.below(layers),
+    ),
   }
 }
 

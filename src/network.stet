@@ -126,7 +126,7 @@ pub type Network {
 }
   claim @starts.size >= 1 and @starts[0] == 0 and @starts[@starts.size - 1] == @connections.size
   claim @starts.size == @layers.sum(layer => layer.size()) + 1
-  claim every _, index in @layer_by_name { index < @layers.size }
+  claim every name, index in @layer_by_name { index < @layers.size and @layers[index].name == name }
   claim is_rising(@starts)
   claim every cell in 0..@starts.size - 1 {
     every later in Int(@starts[cell])..@starts[cell + 1] {
