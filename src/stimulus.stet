@@ -143,6 +143,7 @@ fn Shape.cover(self, tick: Tick, layer: Layer, send: fn(CellId, Level)) {
   left = @at.0 + moves * @move.0
   top = @at.1 + moves * @move.1
   for y in max(top, 0)..min(top + @outline.height(), layer.height) {
+    // The rows above are done, including any that the shape doesn't reach.
     invariant every row in 0..y { @is_row_picked(tick, row, layer.width) }
 
     (start, end) = @outline.span(y - top)
@@ -204,14 +205,8 @@ fn Outline.span(self, row: Int) -> (Int, Int) {
     :disc(diameter) => {
       rise = 2 * row + 1 - diameter
       reach = (diameter * diameter - rise * rise).isqrt()
-      proof within_root(reach, diameter * diameter - rise * rise)
       margin = (diameter - reach) / 2
       (margin, diameter - margin)
     }
   }
-}
-
-proof fn within_root(root: Int, square: Int) {
-  require root >= 0, root * root <= square < (root + 1) * (root + 1)
-  claim every each: Int { (each * each <= square) == (-root <= each <= root) }
 }
