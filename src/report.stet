@@ -107,6 +107,7 @@ fn write_overloads<E>(page: [Activity], budget: Int, write: fn([u8]) fails E) ->
     every tick in page { is_reported(tick, budget) }
   }
 
+  claim if succeeds { result > 0 or write_line never called }
   claim before write_line(line, _) {
     any tick in page {
       tick.instructions > budget and line == overload_line(tick, budget)
