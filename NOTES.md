@@ -1,5 +1,9 @@
 # Notes
 
+## Open questions
+- **Should a page that has a probe's entries, but no overload, be flushed?** The ticket says that entries are delivered with the page's chart and overload lines. Here they add no flush of their own, so a run that's stopped can lose the entries that come after its last overload.
+- **Is `--probe 'eye[-1,0]'` malformed, or outside its layer?** Here any whole numbers make a well-formed cell, as they do in a network file, so it exits with 1.
+
 ## Rules that must always hold
 1. The order in which spikes reach a cell on one tick never changes what it does.
 2. A cell that was quiet for a while has decayed exactly as much as if it had decayed on every tick.
@@ -12,6 +16,8 @@
 9. A shape keeps moving, however far it has gone.
 10. Every layer that `--show` names is charted, in the order named.
 11. When the output is flushed never changes the text of a run that finishes.
+12. Probing never changes a run. Without the entries and their blank lines, the output is exactly that of a run with no probes, including counts and overloads.
+13. A probe tells the truth: its spikes are exactly those that arrived, its steps are exactly those that ran and were counted, and its registers are what decaying on every tick gives.
 
 ## Other rules
 - An overloaded tick runs to its end, so the budget never changes which cells fire, and the exit code is 0.
@@ -31,3 +37,7 @@
 - The files are UTF-8. A line that isn't is a mistake, even if it's a comment.
 - A line can end with LF, CR LF or CR.
 - All three files are checked before anything is printed, and only the first mistake that's found is reported. A program's jumps and the order of its decays are checked at its `end`, after its other lines. A missing `ticks` line is reported at line 1.
+- A probed cell is a layer's name and two whole numbers, with no spaces. `eye[01,+0]` is the same cell as `eye[1,0]`, and its entries have the plain name.
+- The probe options are checked before the files are read. A probed cell is looked up after the files and `--show`.
+- `--probe-from` and `--probe-until` take any tick below 2^63, even one that the clock can't reach.
+- Runs without probes pay nothing for them, a few probes don't much slow a large network, and only the current page's entries are kept in memory.
