@@ -109,30 +109,73 @@ pub inline fn Program.run(
     instruction = @code[next]
     next += 1
     instructions += 1
-    operand = match instruction.operand {
-      :number(number) => number
-      :register(source) => registers[Int(source)]
-    }
-
-    edit register = registers[Int(instruction.register)]
-    match instruction.op {
-      :halt => break
-      :fire => fired = true
-      :decay | :leak => panic("load keeps the decays at the start")
-      :set => register = operand
-      :add => register = clamped(Int(register) + operand)
-      :sub => register = clamped(Int(register) - operand)
-      :scale => register = clamped(Int(register) * operand / 256)
-      :min => register = min(register, operand)
-      :max => register = max(register, operand)
-      :below => if register < operand { next += instruction.skip }
-      :atleast => if register >= operand { next += instruction.skip }
-      :jump => next += instruction.skip
+    match execute(instruction, edit registers) {
+      :halted => break
+      :fired => fired = true
+      :tested(true) | :jumped => next += instruction.skip
+      :tested(false) | :wrote(_) => {}
     }
   }
 
   kept = [registers[0], registers[1], registers[2], registers[3]]
   Outcome { fired, instructions }
+}
+
+// What an instruction did. A result is the exact one, from before it was clamped.
+pub type Effect = halted | fired | wrote(exact: Int) | tested(held: Bool) | jumped
+
+inline fn execute(instruction: Instruction, edit registers: [Level; 5]) -> Effect {
+  operand = match instruction.operand {
+    :number(number) => number
+    :register(source) => registers[Int(source)]
+  }
+
+  edit register = registers[Int(instruction.register)]
+  match instruction.op {
+    :halt => :halted
+    :fire => :fired
+    :decay | :leak => store(edit register, register)  // It has already caught up.
+    :set => store(edit register, operand)
+    :add => store(edit register, Int(register) + operand)
+    :sub => store(edit register, Int(register) - operand)
+    :scale => store(edit register, Int(register) * operand / 256)
+    :min => store(edit register, min(register, operand))
+    :max => store(edit register, max(register, operand))
+    :below => :tested(register < operand)
+    :atleast => :tested(register >= operand)
+    :jump => :jumped
+  }
+}
+
+inline fn store(edit register: Level, exact: Int) -> Effect {
+  register = clamped(exact)
+  :wrote(exact)
+}
+
+// An instruction that ran. `position` counts from 0.
+pub data Step { position: Size, effect: Effect }
+
+// A run, with the registers that it left and each of its instructions.
+pub data Trace { kept: Registers, fired: Bool, steps: List<Step> }
+
+// Works out the run of a cell whose registers have already decayed.
+pub fn Program.trace(self, kept: Registers, input: Int) -> Trace {
+  var registers = [kept[0], kept[1], kept[2], kept[3], clamped(input)]
+  var next = 0, steps = List<Step>(), fired = false
+  while next < @code.size {
+    instruction = @code[next]
+    effect = execute(instruction, edit registers)
+    steps.push(Step { position: next, effect })
+    next += 1
+    match effect {
+      :halted => break
+      :fired => fired = true
+      :tested(true) | :jumped => next += instruction.skip
+      :tested(false) | :wrote(_) => {}
+    }
+  }
+
+  Trace { kept: [registers[0], registers[1], registers[2], registers[3]], fired, steps }
 }
 
 inline fn Program.catch_up(self, edit registers: [Level; 5], elapsed: Tick, edit decayer: Decayer) {

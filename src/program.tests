@@ -88,6 +88,36 @@ test input_seen {
   1 << 40 => 32_767
 }
 
+test "a trace has just the instructions that ran, and what each did" {
+  program = program_of([
+    on_v(:leak, 3),
+    add_input,
+    on_v(:below, 0, skip: 1),
+    on_v(:scale, -300),
+    on_v(:below, 0, skip: 1),
+    on_v(:set, 5),
+    fire,
+    Instruction { op: :jump, skip: 1 },
+    fire,
+    Instruction { op: :halt },
+    fire,
+  ])
+  expect program.trace([7, 1, 2, 3], 40_000) == Trace {
+    kept: [-32_768, 1, 2, 3],
+    fired: true,
+    steps: [
+      Step { position: 0, effect: :wrote(7) },
+      Step { position: 1, effect: :wrote(32_774) },
+      Step { position: 2, effect: :tested(false) },
+      Step { position: 3, effect: :wrote(-38_398) },
+      Step { position: 4, effect: :tested(true) },
+      Step { position: 6, effect: :fired },
+      Step { position: 7, effect: :jumped },
+      Step { position: 9, effect: :halted },
+    ],
+  }
+}
+
 test "programs that are refused" {
   expect program_of([add_input, on_v(:decay, 1)]) fails Refused { position: 1, flaw: :late_decay }
   expect program_of([on_v(:leak, 1), on_v(:decay, 1)]) fails Refused {
