@@ -12,6 +12,7 @@ type Outline = box(width: Length, height: Length) | disc(diameter: Length)
 // `at` is the top left corner on the tick `from`. The shape moves by `move` once every `period`
 // ticks, and has gone on the tick `until`.
 type Shape {
+  line: Int,
   layer: Size,
   outline: Outline,
   at: (Offset, Offset) = (0, 0),
@@ -61,7 +62,7 @@ pub fn read_stimulus(text: Str, network: Network) -> Stimulus fails Mistake {
 fn read_shape(line: Line, outline: Outline, network: Network) -> Visit {
   name = line.words[1]
   layer = network.find_layer(name) else fail line.mistake("there's no layer named '{name}'")
-  var shape = Shape { layer, outline }, given = Set<Text>()
+  var shape = Shape { line: line.number, layer, outline }, given = Set<Text>()
   for setting in line.words[3..].chunks(2) {
     [key, value] = setting else fail line.mistake("'{setting[0]}' has no value after it")
     if not given.add(key) { fail line.mistake("'{key}' was already given") }
@@ -134,14 +135,40 @@ pub fn Stimulus.play(edit self, tick: Tick, layers: [Layer], send: fn(CellId, Le
   for visit in @showing { visit.shape.cover(tick, layers[visit.shape.layer], send) }
 }
 
+// A spike from the shape that's on this line of the file.
+pub data Touch { line: Int, weight: Level }
+
+// The spikes that one cell was sent, by line. `tick` has to be the one that was just played.
+pub fn Stimulus.touches(self, tick: Tick, layer: Size, x: Int, y: Int) -> List<Touch> {
+  var touches = List<Touch>()
+  for Visit { shape, .. } in @showing {
+    if shape.layer == layer and shape.covers(tick, x, y) {
+      touches.push(Touch { line: shape.line, weight: shape.weight })
+    }
+  }
+
+  touches.sort_by_int(touch => touch.line)
+  touches
+}
+
+fn Shape.covers(self, tick: Tick, x: Int, y: Int) -> Bool {
+  (left, top) = @corner(tick)
+  if not (top <= y < top + @outline.height()) { return false }
+  (start, end) = @outline.span(y - top)
+  left + start <= x < left + end
+}
+
+fn Shape.corner(self, tick: Tick) -> (Int, Int) {
+  moves = Int((tick - @from) / @period)
+  (@at.0 + moves * @move.0, @at.1 + moves * @move.1)
+}
+
 fn Shape.cover(self, tick: Tick, layer: Layer, send: fn(CellId, Level)) {
   // It picks all the cells that the shape has moved onto, however far that is, and no others.
   claim before Layer.cell_at(_, x, y) { @is_over(tick, x, y) }
   claim every y in 0..layer.height { @is_row_picked(tick, y, layer.width) }
 
-  moves = Int((tick - @from) / @period)
-  left = @at.0 + moves * @move.0
-  top = @at.1 + moves * @move.1
+  (left, top) = @corner(tick)
   for y in max(top, 0)..min(top + @outline.height(), layer.height) {
     // The rows above are done, including any that the shape doesn't reach.
     invariant every row in 0..y { @is_row_picked(tick, row, layer.width) }

@@ -111,6 +111,42 @@ test "a box is played on just the ticks when it covers a cell" (
   }
 }
 
+test "a cell's touches are in the order of their lines, whenever the shapes arrived" {
+  network = read_network("layer eye 1x1 idle\nlayer ear 1x1 idle", assemble("program idle\nend"))
+  text = """
+    ticks 3
+    box eye 1x1 from 2 weight 5
+    # A comment is a line too.
+    box eye 1x1 weight 0
+    box ear 1x1
+    box eye 1x1 weight 0
+    box eye 1x1 until 2
+    """
+  var stimulus = read_stimulus(text, network)
+  for tick in 0..stimulus.ticks {
+    stimulus.play(tick, network.layers, (_, _) => {})
+  }
+
+  expect stimulus.touches(2, 0, 0, 0)
+    == [Touch { line: 2, weight: 5 }, Touch { line: 4, weight: 0 }, Touch { line: 6, weight: 0 }]
+}
+
+test "a cell's touches are the spikes that it was sent" (x: Track, y: Track, period: Few) {
+  network = eye("6x5")
+  path = "at {x.start / 3},{y.start / 3} move {x.step},{y.step} every {period} from 1"
+  text =
+    "ticks 12\nbox eye {x.length}x{y.length} {path} weight 1\ndisc eye {x.extent} {path} weight 2"
+  var stimulus = read_stimulus(text, network)
+  for tick in 0..stimulus.ticks {
+    var sent = List.filled(30, List<Level>())
+    stimulus.play(tick, network.layers, (cell, weight) => sent[cell].push(weight))
+    for cell, weights in sent {
+      touches = stimulus.touches(tick, 0, cell % 6, cell / 6)
+      expect touches.map(touch => touch.weight) == weights.sorted()
+    }
+  }
+}
+
 fn mistake_in(text: Str) -> Text {
   _ = read_stimulus(text, eye("1x1")) catch mistake { return "{mistake.line}: {mistake.message}" }
   "none"
