@@ -18,6 +18,13 @@ pub spec fn Ring.due_in(self, delay: Int) -> [T] {
   if 1 <= delay <= @slots.size { @slots[@slot_for(delay)] } else { [] }
 }
 
+// What the next `advance` will return.
+pub fn Ring.peek(self) -> [T] {
+  claim result == @due_in(1)
+
+  @slots[@next]
+}
+
 fn Ring.slot_for(self, delay: Size) -> Size {
   require 1 <= delay <= @slots.size
 

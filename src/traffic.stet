@@ -183,3 +183,37 @@ fn Spike.send(self, network: Network, edit ring: Ring<Spike>, age: u16) {
 
   if @next < @end { ring.schedule(network.connections[@next].delay - age, self) }
 }
+
+// The connections that lead to a few cells. From each connection, `skips` has how far it is to the
+// next of those, or as much of the way as fits, so a spike's others needn't be looked at.
+pub type Taps { skips: List<u8> }
+
+pub fn Taps.new(network: Network, cells: [CellId]) -> Taps {
+  var is_tapped = List.filled(network.cell_count(), false)
+  for cell in cells { is_tapped[cell] = true }
+
+  var skips = List.filled(network.connections.size, u8(0)), skip = 0
+  for index, connection in reverse network.connections {
+    skip = if is_tapped[connection.target] { 0 } else { min(skip + 1, 255) }
+    skips[index] = u8(skip)
+  }
+
+  Taps { skips }
+}
+
+// For each tapped cell that a spike will reach on the next tick, the connections that they'll
+// cross.
+pub fn Traffic.due_at(self, taps: Taps) -> Map<CellId, List<Size>> {
+  var due = Map<CellId, List<Size>>()
+  for spike in @ring.peek() { spike.tap(@network, taps, edit due) }
+  due
+}
+
+fn Spike.tap(self, network: Network, taps: Taps, edit due: Map<CellId, List<Size>>) {
+  connections = network.connections
+  var index = Int(@next) + taps.skips[@next]
+  while index < @end and connections[index].delay == connections[@next].delay {
+    if taps.skips[index] == 0 { due.get_or_insert(connections[index].target, []).push(index) }
+    index += max(taps.skips[index], 1)
+  }
+}
