@@ -21,7 +21,7 @@ const frame_columns = 88
 pub fn Chart.new(style: Style, take layers: List<Layer>, budget: Int) -> Chart {
   var margin = if style == :raster { "overloaded".size } else { "tick".size }, widest_layer = 0
   for layer in layers {
-    label = if style == :raster { cell_name(layer, layer.size() - 1) } else { layer.name }
+    label = if style == :raster { layer.cell_name(layer.size() - 1) } else { layer.name }
     margin = max(margin, label.size)
     widest_layer = max(widest_layer, layer.width)
   }
@@ -100,7 +100,7 @@ fn Chart.draw_raster<E>(self, page: [Activity], write: fn([u8]) fails E) {
     for row in spikes.chunks_by(spike => spike.cell) {
       var marks = List.filled(page.size, u8('.'))
       for spike in row { marks[spike.column] = '|' }
-      write(@labeled(cell_name(@layers[position], row[0].cell), marks.utf8_lossy()))
+      write(@labeled(@layers[position].cell_name(row[0].cell), marks.utf8_lossy()))
     }
   }
 
@@ -114,10 +114,6 @@ fn ruler_for(page: [Activity]) -> Text {
   // A number of ten digits would touch the next.
   spacing = if "{page[page.size - 1].tick}".size < 10 { 10 } else { 20 }
   side_by_side(page.chunks(spacing).map(ticks => "{ticks[0].tick}"), spacing)
-}
-
-fn cell_name(layer: Layer, index: Int) -> Text {
-  "{layer.name}[{index % layer.width},{index / layer.width}]"
 }
 
 // A picture of each layer on each tick, like a strip of film.

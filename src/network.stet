@@ -28,6 +28,16 @@ pub fn Layer.cell_at(self, x: Int, y: Int) -> CellId {
   CellId(Int(@first) + y * @width + x)
 }
 
+// A cell's x and y.
+pub fn Layer.place_of(self, cell: CellId) -> (Int, Int) {
+  require @has(cell)
+
+  ((cell - @first) % @width, (cell - @first) / @width)
+}
+
+// `index` counts from the layer's first cell.
+pub fn Layer.cell_name(self, index: Int) -> Text { "{@name}[{index % @width},{index / @width}]" }
+
 // The values that one coordinate takes in a row of the table. `step` is 0 if it's fixed.
 pub data Series { start: Int, step: Int }
 
@@ -244,6 +254,16 @@ fn place_connections(
 pub fn Network.cell_count(self) -> Size { @starts.size - 1 }
 
 pub fn Network.find_layer(self, name: Str) -> Size? { @layer_by_name.get(name) }
+
+// The position of the layer that a cell is in.
+pub fn Network.layer_of(self, cell: CellId) -> Size {
+  @layers.partition_point(layer => layer.first <= cell) - 1
+}
+
+// The cell that the connection at this index leaves.
+pub fn Network.sender(self, index: Size) -> CellId {
+  CellId(@starts.partition_point(start => start <= index) - 1)
+}
 
 pub spec fn Network.links_from(self, cell: Int) -> [Link] {
   require 0 <= cell < @starts.size - 1

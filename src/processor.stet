@@ -7,9 +7,9 @@ import ./inbox { Inbox }
 import ./instruction { Instruction }
 import ./level { Level, Tick }
 import ./network { CellId, Network }
-import ./program { Registers }
+import ./program { Registers, Trace }
 import ./semantics { Run, decayed, one_more_tick, run_of }
-import ./traffic { Traffic, is_any_due, total_due }
+import ./traffic { Taps, Traffic, is_any_due, total_due }
 
 type Cell { registers: Registers = [0; 4], last_run: Tick = 0, layer: u32 }
 
@@ -225,4 +225,25 @@ fn Processor.run_awake_cells(edit self) -> Activity {
   }
 
   activity
+}
+
+// The rest lets a probe look at what the next `step` will do, without changing it.
+
+pub fn Processor.due_at(self, taps: Taps) -> Map<CellId, List<Size>> { @traffic.due_at(taps) }
+
+// The exact sum of the spikes that reach a cell, if any do. `due` has the connections that bring
+// them.
+pub fn Processor.input_of(self, id: CellId, due: [Size]) -> Int? {
+  if due.is_empty() { return @inbox.sums[id] }
+  (@inbox.sums[id] else 0) + due.sum(index => Int(@network.connections[index].weight))
+}
+
+// What a cell's registers have decayed to by a tick, which can't be before its last run.
+pub fn Processor.faded(self, id: CellId, tick: Tick, edit decayer: Decayer) -> Registers {
+  cell = @cells[id]
+  @network.layers[cell.layer].program.faded(cell.registers, tick - cell.last_run, edit decayer)
+}
+
+pub fn Processor.trace(self, id: CellId, input: Int, edit decayer: Decayer) -> Trace {
+  @network.layers[@cells[id].layer].program.trace(@faded(id, @now, edit decayer), input)
 }

@@ -178,6 +178,13 @@ pub fn Program.trace(self, kept: Registers, input: Int) -> Trace {
   Trace { kept: [registers[0], registers[1], registers[2], registers[3]], fired, steps }
 }
 
+// What's left of a cell's registers after some quiet ticks.
+pub fn Program.faded(self, kept: Registers, elapsed: Tick, edit decayer: Decayer) -> Registers {
+  var registers = [kept[0], kept[1], kept[2], kept[3], 0]
+  @catch_up(edit registers, elapsed, edit decayer)
+  [registers[0], registers[1], registers[2], registers[3]]
+}
+
 inline fn Program.catch_up(self, edit registers: [Level; 5], elapsed: Tick, edit decayer: Decayer) {
   claim every each: Register {
     registers[Int(each)]

@@ -1,0 +1,99 @@
+// Looks inside a few cells, just before each tick runs. It can only read the processor and the
+// stimulus, so it can't change a run.
+import ./decay { Decayer }
+import ./level { Level, Tick }
+import ./network { CellId, Network }
+import ./processor { Processor }
+import ./program { Registers }
+import ./stimulus { Stimulus, Touch }
+import ./traffic { Taps }
+
+// What happened to one cell on one tick. `registers` are as the tick left them.
+pub data Entry { cell: CellId, tick: Tick, registers: Registers, run: CellRun? }
+
+// `input` is the exact sum of the spikes.
+pub data CellRun { touches: List<Touch>, spikes: List<CellSpike>, input: Int, fired: Bool }
+
+pub data CellSpike { sender: CellId, sent: Tick, weight: Level }
+
+// Once a quiet tick has changed nothing, nor will any other, so the cell is settled until it runs.
+type Probe { cell: CellId, is_settled: Bool = false }
+
+pub type Probes { network: read Network, probes: List<Probe>, taps: Taps, decayer: Decayer }
+
+pub fn Probes.new(network: Network, cells: [CellId]) -> Probes {
+  Probes {
+    network,
+    probes: Set.of(cells).keys().map(cell => Probe { cell }),
+    taps: Taps(network, cells),
+    decayer: Decayer(),
+  }
+}
+
+// Adds the entries for the processor's next tick, whose stimulus has just been played.
+pub fn Probes.watch(
+  edit self,
+  processor: Processor,
+  stimulus: Stimulus,
+  edit entries: List<Entry>,
+) {
+  all_due = processor.due_at(@taps)
+  for edit probe in @probes {
+    due = if all_due.get(probe.cell) is some(indexes) { indexes[..] } else { [] }
+    if processor.input_of(probe.cell, due) is some(input) {
+      probe.is_settled = false
+      entries.push(run_entry(@network, processor, stimulus, probe.cell, due, input, edit @decayer))
+    } else if not probe.is_settled {
+      match quiet_entry(processor, probe.cell, edit @decayer) {
+        some(entry) => entries.push(entry)
+        none => probe.is_settled = true
+      }
+    }
+  }
+}
+
+fn quiet_entry(processor: Processor, cell: CellId, edit decayer: Decayer) -> Entry? {
+  tick = processor.now
+  if tick == 0 { return none }
+  registers = processor.faded(cell, tick, edit decayer)
+  if registers == processor.faded(cell, tick - 1, edit decayer) { return none }
+  Entry { cell, tick, registers, run: none }
+}
+
+fn run_entry(
+  network: Network,
+  processor: Processor,
+  stimulus: Stimulus,
+  cell: CellId,
+  due: [Size],
+  input: Int,
+  edit decayer: Decayer,
+) -> Entry {
+  tick = processor.now
+  trace = processor.trace(cell, input, edit decayer)
+  position = network.layer_of(cell)
+  (x, y) = network.layers[position].place_of(cell)
+  run = CellRun {
+    touches: stimulus.touches(tick, position, x, y),
+    spikes: spikes_across(network, due, tick),
+    input,
+    fired: trace.fired,
+  }
+
+  Entry { cell, tick, registers: trace.kept, run }
+}
+
+fn spikes_across(network: Network, due: [Size], tick: Tick) -> List<CellSpike> {
+  var spikes = due.map(index => {
+    connection = network.connections[index]
+    CellSpike {
+      sender: network.sender(index),
+      sent: tick - connection.delay,
+      weight: connection.weight,
+    }
+  })
+
+  // Cells are numbered by layer, then y, and then x.
+  spikes.sort_by(spike => (spike.sender, spike.sent, spike.weight))
+  spikes
+}
