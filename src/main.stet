@@ -3,9 +3,11 @@ import cli
 import io
 import system
 import ./assembler { assemble }
+import ./cell_name { CellName, read_cell_name }
 import ./chart { Chart, Style }
 import ./listing { listing }
 import ./network { Layer, Network }
+import ./probe { Probes }
 import ./report
 import ./source { Mistake, text_of }
 import ./stimulus { read_stimulus }
@@ -20,15 +22,22 @@ data RunOptions {
   budget: Budget = 10_000,  // the instructions that fit in one tick
   chart: Style = :raster,   // a row for each cell, a picture of each tick, or no chart
   show: List<Text>,         // chart only this layer
+  probe: List<Text>,        // show what happens inside this cell, such as 'eye[3,0]'
 }
 
 type Budget = Int where it >= 1
 
 Command is cli.Cli
-RunOptions is cli.Cli { chart as "--chart", show as "--show LAYER" }
+
+RunOptions is cli.Cli {
+  chart as "--chart", show as "--show LAYER", probe as "--probe CELL"
+}
 
 // A mistake in what the user supplied.
 type BadInput { message: Text }
+
+// An option that couldn't be right, whatever the files hold.
+type BadOption { message: Text }
 
 fn parse_file<T: Owned>(file: cli.File, parse: fn(Str) -> T fails Mistake) -> T {
   bytes = io.read(file.path())
@@ -48,11 +57,14 @@ fn run(
     options.show.is_empty() or are_named(layers, options.show)
   }
 
+  probed = options.probe.map(text => read_cell_name(text)
+    else fail BadOption { message: "--probe: expected a cell such as eye[3,0], not '{text}'" })
   programs = parse_file(programs_file, assemble)
   network = parse_file(network_file, text => read_network(text, programs))
   stimulus = parse_file(stimulus_file, text => read_stimulus(text, network))
   chart = Chart(options.chart, shown_layers(network, options.show), options.budget)
-  io.with_stdout(write => report.run(network, stimulus, chart, write, flush_stdout))
+  probes = probes_for(network, probed)
+  io.with_stdout(write => report.run(network, stimulus, chart, probes, write, flush_stdout))
 }
 
 fn flush_stdout() {
@@ -72,6 +84,15 @@ fn shown_layers(network: Network, names: [Text]) -> List<Layer> {
   })
 }
 
+fn probes_for(network: Network, names: [CellName]) -> Probes? {
+  if names.is_empty() { return none }
+  cells = names.map(name => name.find(network) catch missing {
+    fail BadInput { message: "--probe '{name.text}': {missing.reason}" }
+  })
+
+  Probes(network, cells)
+}
+
 fn list(file: cli.File) {
   for name, program in parse_file(file, assemble) { io.write_stdout(listing(name, program)) }
 }
@@ -84,6 +105,7 @@ fn main() -> u8 {
   } catch e {
     return match e {
       BadInput(bad) => io.report(1, "neuron: {system.unquoted_line(bad.message)}")
+      BadOption(bad) => io.report(2, "neuron: {system.unquoted_line(bad.message)}")
       io.Error(failure) => io.report(2, "neuron: {failure}")
     }
   }

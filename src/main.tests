@@ -469,3 +469,110 @@ test "the output so far is flushed at the end of each page that has an overload"
     expect Stdout.written == expected.bytes
   }
 }
+
+fn expect_output(programs: Str, network: Str, stimulus: Str, options: Str, expected: Str) {
+  with_tool(() => {
+    write_file("cells", programs)
+    write_file("net", network)
+    write_file("scene", stimulus)
+    expect run_command("run cells net scene {options}") == CommandResult { stdout: expected }
+  })
+}
+
+test "a probe shows two spikes that miss each other by a tick" with scenarios {
+  programs = """
+    program gate
+      below in 100 done
+      fire
+    done:
+    end
+    program integrator
+      decay v 32
+      leak a 1
+      atleast a 1 done
+      add v in
+      max v 0
+      below v 100 done
+      fire
+      set v 0
+      set a 2
+    done:
+    end
+    """
+  network = """
+    layer eye       8x1 gate
+    layer onset     8x1 gate
+    layer right     8x1 gate
+    layer left      8x1 gate
+    layer rightward 1x1 integrator
+    layer leftward  1x1 integrator
+    eye[x,y]       onset[x,y]       100    1
+    eye[x,y]       onset[x,y]      -100    2
+    onset[x,y]     right[x,y]        50    1
+    onset[x-1,y]   right[x,y]        50    3
+    onset[x,y]     left[x,y]         50    1
+    onset[x+1,y]   left[x,y]         50    3
+    right[x,y]     rightward[0,0]    60    1
+    left[x,y]      rightward[0,0]   -60    1
+    left[x,y]      leftward[0,0]     60    1
+    right[x,y]     leftward[0,0]    -60    1
+    """
+  stimulus = """
+    ticks 30
+    box eye 2x1 at -1,0 move 1,0 every 3
+    """
+  expected = """
+    probe right[3,0] tick 10 ran: v 0 a 0 b 0 c 0
+      50 from onset[2,0] on tick 7
+      in 50
+    probe right[3,0] tick 11 ran: v 0 a 0 b 0 c 0
+      50 from onset[3,0] on tick 10
+      in 50
+    eye: 48 spikes
+    onset: 8 spikes
+    right: 0 spikes
+    left: 0 spikes
+    rightward: 0 spikes
+    leftward: 0 spikes
+    30 ticks, 134 cell runs, 190 instructions
+    0 ticks overloaded: the busiest ran 10 instructions, budget 10,000
+
+    """
+  options = "--chart off --probe right[3,0]"
+  expect_output(programs, network, stimulus, options, expected)
+}
+
+test "a cell that isn't in the network is quoted" with scenarios {
+  with_tool(() => {
+    expect run_command("run cells net bar --probe eye[1,0] --probe ear[0,0]") == CommandResult {
+      exit_code: 1,
+      stderr: "neuron: --probe 'ear[0,0]': there's no layer named 'ear'\n",
+    }
+
+    for cell in ["eye[3,0]", "eye[0,1]", "eye[-1,0]", "eye[0,-1]", "eye[099999999999999999999,0]"] {
+      expect run_command("run cells net bar --probe eye[1,0] --probe {cell}") == CommandResult {
+        exit_code: 1,
+        stderr: "neuron: --probe '{cell}': it's outside its layer, which is 3x1\n",
+      }
+    }
+  })
+}
+
+test "a malformed cell is a bad option, whatever else is wrong" with scenarios {
+  cells_named = "eye eye[1] eye[1,0 eye[x,y] eye[1,] eye[1,0,0] eye[1,0]] eye[1.0,0] [1,0] 1[1,0]"
+  with_tool(() => {
+    for cell in cells_named.words().list() + ["eye[99999999999999999999x,0]"] {
+      expect run_command("run cells cells bar --probe ear[0,0] --probe {cell}") == CommandResult {
+        exit_code: 2,
+        stderr: "neuron: --probe: expected a cell such as eye[3,0], not '{cell}'\n",
+      }
+    }
+  })
+}
+
+test "a cell is the same however its numbers are written" with scenarios {
+  with_tool(() => {
+    expect run_command("run cells net bar --probe eye[01,+0] --probe eye[1,0]")
+      == run_command("run cells net bar --probe eye[1,0]")
+  })
+}

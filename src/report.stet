@@ -2,14 +2,17 @@
 // long run takes no more memory than a short one.
 import ./chart { Chart }
 import ./network { Network }
+import ./probe { Entry, Probes }
 import ./processor { Activity, Processor }
 import ./stimulus { Stimulus }
+import ./transcript { write_entry }
 
 // `write` may keep its bytes in a buffer until `flush` is called.
 pub fn run<E>(
   network: Network,
   take stimulus: Stimulus,
   chart: Chart,
+  take probes: Probes?,
   write: fn([u8]) fails E,
   flush: fn() fails E,
 ) {
@@ -45,8 +48,13 @@ pub fn run<E>(
     invariant Processor.step.calls.size == first
     invariant is_flushed()
 
-    page = run_page(edit processor, edit stimulus, network, min(page_size, ticks - first))
+    var entries = List<Entry>()
+    size = min(page_size, ticks - first)
+    page = run_page(edit processor, edit stimulus, network, size, edit probes, edit entries)
     chart.draw(page, write)
+    for entry in entries { write_entry(entry, network, write) }
+    if not entries.is_empty() and chart.style != :off { write("\n") }
+
     overloads = write_overloads(page, chart.budget, write)
     if overloads > 0 {
       if chart.style != :off { write("\n") }
@@ -70,6 +78,8 @@ fn run_page(
   edit stimulus: Stimulus,
   network: Network,
   ticks: Size,
+  edit probes: Probes?,
+  edit entries: List<Entry>,
 ) -> List<Activity> {
   claim Processor.step.calls.size == ticks
   claim every Processor.step returned tick { result.has(tick) }
@@ -86,6 +96,7 @@ fn run_page(
       network.layers,
       (cell, weight) => processor.stimulate(cell, weight),
     )
+    if edit probes is some(watching) { watching.watch(processor, stimulus, edit entries) }
     page.push(processor.step())
   }
 

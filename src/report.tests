@@ -5,7 +5,14 @@ import ./wiring { read_network }
 
 fn output_of(network: Network, stimulus: Str, chart: Chart) -> Text {
   var output = List<u8>()
-  run(network, read_stimulus(stimulus, network), chart, bytes => output.extend(bytes), () => {})
+  run(
+    network,
+    read_stimulus(stimulus, network),
+    chart,
+    none,
+    bytes => output.extend(bytes),
+    () => {},
+  )
   output.utf8_lossy()
 }
 
@@ -21,7 +28,14 @@ test "only a page with an overload costs a flush" {
     (:off, 3, 0),
   )
   var flushes = 0
-  run(network, stimulus, Chart(style, network.layers, budget), _ => {}, () => { flushes += 1 })
+  run(
+    network,
+    stimulus,
+    Chart(style, network.layers, budget),
+    none,
+    _ => {},
+    () => { flushes += 1 },
+  )
   expect flushes == expected
 }
 

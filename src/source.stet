@@ -44,11 +44,14 @@ pub fn Line.pair(self, word: Str, separator: Ascii, what: Str, low: Int, high: I
   (@integer(first, part, low, high), @integer(second, part, low, high))
 }
 
-pub fn Line.check_name(self, word: Str) {
-  is_name = word.get(0) is some(first)
+pub fn is_name(word: Str) -> Bool {
+  word.get(0) is some(first)
     and first.is_letter()
     and word.bytes.all(byte => byte.is_letter() or byte.is_digit() or byte == '_')
-  if not is_name {
+}
+
+pub fn Line.check_name(self, word: Str) {
+  if not is_name(word) {
     fail @mistake("a name is a letter and then letters, digits or _, not '{word}'")
   }
 }

@@ -92,7 +92,7 @@ fn Plan.read_end(self, line: Line, word: Str) -> End {
   }
 }
 
-fn split_end(word: Str) -> (Str, Str, Str)? {
+pub fn split_end(word: Str) -> (Str, Str, Str)? {
   (name, rest) = (try word.strip_suffix("]")).cut('[')
   (x, y) = (try rest).cut(',')
   (name, x, try y)

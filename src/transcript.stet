@@ -1,0 +1,40 @@
+// Puts a probe's entries into words.
+import ./level { clamped }
+import ./network { CellId, Network }
+import ./probe { Entry }
+
+pub fn write_entry<E>(entry: Entry, network: Network, write: fn([u8]) fails E) {
+  state = match entry.run {
+    some(run) => if run.fired { "fired" } else { "ran" }
+    none => "quiet"
+  }
+
+  [v, a, b, c] = entry.registers
+  write("probe {name_of(entry.cell, network)} tick {entry.tick} {state}: v {v} a {a} b {b} c {c}\n")
+
+  run = entry.run else return
+  for touch in run.touches { write("  {touch.weight} from stimulus line {touch.line}\n") }
+  for spike in run.spikes {
+    write("  {spike.weight} from {name_of(spike.sender, network)} on tick {spike.sent}\n")
+  }
+
+  write("  in {stored(run.input)}\n")
+}
+
+fn name_of(cell: CellId, network: Network) -> Text {
+  layer = network.layers[network.layer_of(cell)]
+  layer.cell_name(cell - layer.first)
+}
+
+// What a register holds when it's given this value.
+fn stored(exact: Int) -> Text {
+  level = clamped(exact)
+  if level == exact { "{level}" } else { "{level} (clamped from {exact})" }
+}
+
+test stored {
+  32_767  => "32767"
+  32_768  => "32767 (clamped from 32768)"
+  -32_768 => "-32768"
+  -32_769 => "-32768 (clamped from -32769)"
+}
