@@ -12,7 +12,7 @@ pub fn listing(name: Str, program: Program) -> Text {
   text
 }
 
-fn describe(instruction: Instruction, position: Size) -> Text {
+pub fn describe(instruction: Instruction, position: Size) -> Text {
   var text = "{instruction.op.name}"
   if instruction.op.form.has_operands {
     text.add(match instruction.operand {

@@ -7,7 +7,7 @@ import ./cell_name { CellName, read_cell_name }
 import ./chart { Chart, Style }
 import ./listing { listing }
 import ./network { Layer, Network }
-import ./probe { Probes }
+import ./probe { Probes, Settings }
 import ./report
 import ./source { Mistake, text_of }
 import ./stimulus { read_stimulus }
@@ -23,7 +23,8 @@ data RunOptions {
   chart: Style = :raster,   // a row for each cell, a picture of each tick, or no chart
   show: List<Text>,         // chart only this layer
   probe: List<Text>,        // show what happens inside this cell, such as 'eye[3,0]'
-}
+  steps: Bool,              // show the instructions that a probed cell runs
+} where not steps or not probe.is_empty(), "--steps needs --probe"
 
 type Budget = Int where it >= 1
 
@@ -63,7 +64,7 @@ fn run(
   network = parse_file(network_file, text => read_network(text, programs))
   stimulus = parse_file(stimulus_file, text => read_stimulus(text, network))
   chart = Chart(options.chart, shown_layers(network, options.show), options.budget)
-  probes = probes_for(network, probed)
+  probes = probes_for(network, probed, Settings { has_steps: options.steps })
   io.with_stdout(write => report.run(network, stimulus, chart, probes, write, flush_stdout))
 }
 
@@ -84,13 +85,13 @@ fn shown_layers(network: Network, names: [Text]) -> List<Layer> {
   })
 }
 
-fn probes_for(network: Network, names: [CellName]) -> Probes? {
+fn probes_for(network: Network, names: [CellName], settings: Settings) -> Probes? {
   if names.is_empty() { return none }
   cells = names.map(name => name.find(network) catch missing {
     fail BadInput { message: "--probe '{name.text}': {missing.reason}" }
   })
 
-  Probes(network, cells)
+  Probes(network, cells, settings)
 }
 
 fn list(file: cli.File) {

@@ -576,3 +576,122 @@ test "a cell is the same however its numbers are written" with scenarios {
       == run_command("run cells net bar --probe eye[1,0]")
   })
 }
+
+test "--steps shows the instructions, and a cell decays between and after its runs" with scenarios {
+  programs = """
+    program relay
+      fire
+    end
+    program leaky
+      decay v 128
+      add v in
+      below v 100 done
+      fire
+      set v 0
+    done:
+    end
+    """
+  network = """
+    layer eye 2x1 relay
+    layer sum 1x1 leaky
+    eye[x,y] sum[0,0] 60 2
+    """
+  stimulus = """
+    ticks 16
+    box eye 1x1 at 1,0 from 1 until 2
+    box eye 1x1 from 3 until 4
+    box sum 1x1 from 5 until 6 weight 30
+    box sum 1x1 from 7 until 8 weight -9
+    """
+  expected = """
+    probe sum[0,0] tick 3 ran: v 60 a 0 b 0 c 0
+      60 from eye[1,0] on tick 1
+      in 60
+      0 decay v 128: v 0
+      1 add v in: v 60
+      2 below v 100 -> 5: yes
+    probe sum[0,0] tick 4 quiet: v 30 a 0 b 0 c 0
+    probe sum[0,0] tick 5 fired: v 0 a 0 b 0 c 0
+      30 from stimulus line 4
+      60 from eye[0,0] on tick 3
+      in 90
+      0 decay v 128: v 15
+      1 add v in: v 105
+      2 below v 100 -> 5: no
+      3 fire
+      4 set v 0: v 0
+    probe sum[0,0] tick 7 ran: v -9 a 0 b 0 c 0
+      -9 from stimulus line 5
+      in -9
+      0 decay v 128: v 0
+      1 add v in: v -9
+      2 below v 100 -> 5: yes
+    probe sum[0,0] tick 8 quiet: v -4 a 0 b 0 c 0
+    probe sum[0,0] tick 9 quiet: v -2 a 0 b 0 c 0
+    probe sum[0,0] tick 10 quiet: v -1 a 0 b 0 c 0
+    probe sum[0,0] tick 11 quiet: v 0 a 0 b 0 c 0
+    eye: 2 spikes
+    sum: 1 spike
+    16 ticks, 5 cell runs, 13 instructions
+    0 ticks overloaded: the busiest ran 5 instructions, budget 10,000
+
+    """
+  options = "--chart off --probe sum[0,0] --steps"
+  expect_output(programs, network, stimulus, options, expected)
+}
+
+test "a clamped value is shown with the exact one" with scenarios {
+  programs = """
+    program big
+      leak a 20000
+      set a in
+      add a a
+      bytes 60 00 80 00  # sub v -32768
+      scale in -512
+      min b in
+      max c 1000
+      atleast c 1000 next
+    next:
+      jump last
+      fire
+    last:
+      halt
+      fire
+    end
+    """
+  network = """
+    layer eye 1x1 big
+    """
+  stimulus = """
+    ticks 5
+    box eye 1x1 until 1 weight 30000
+    box eye 1x1 until 1 weight 30000
+    box eye 1x1 until 1 weight -20000
+    """
+  expected = """
+    probe eye[0,0] tick 0 ran: v 32767 a 32767 b -32768 c 1000
+      30000 from stimulus line 2
+      30000 from stimulus line 3
+      -20000 from stimulus line 4
+      in 32767 (clamped from 40000)
+      0 leak a 20000: a 0
+      1 set a in: a 32767
+      2 add a a: a 32767 (clamped from 65534)
+      3 sub v -32768: v 32767 (clamped from 32768)
+      4 scale in -512: in -32768 (clamped from -65534)
+      5 min b in: b -32768
+      6 max c 1000: c 1000
+      7 atleast c 1000 -> 8: yes
+      8 jump -> 10
+      10 halt
+    tick 0 overloaded: 10 instructions, budget 9
+    probe eye[0,0] tick 1 quiet: v 32767 a 12767 b -32768 c 1000
+    probe eye[0,0] tick 2 quiet: v 32767 a 0 b -32768 c 1000
+    eye: 0 spikes
+    5 ticks, 1 cell run, 10 instructions
+    1 tick overloaded: the busiest ran 10 instructions, budget 9
+
+    """
+  options = "--budget 9 --chart off --probe eye[0,0] --steps"
+  expect_output(programs, network, stimulus, options, expected)
+}

@@ -4,26 +4,40 @@ import ./decay { Decayer }
 import ./level { Level, Tick }
 import ./network { CellId, Network }
 import ./processor { Processor }
-import ./program { Registers }
+import ./program { Registers, Step }
 import ./stimulus { Stimulus, Touch }
 import ./traffic { Taps }
 
 // What happened to one cell on one tick. `registers` are as the tick left them.
 pub data Entry { cell: CellId, tick: Tick, registers: Registers, run: CellRun? }
 
-// `input` is the exact sum of the spikes.
-pub data CellRun { touches: List<Touch>, spikes: List<CellSpike>, input: Int, fired: Bool }
+pub data CellRun {
+  touches: List<Touch>,
+  spikes: List<CellSpike>,
+  input: Int,         // The exact sum of both.
+  steps: List<Step>,  // These are left out unless they were asked for.
+  fired: Bool,
+}
 
 pub data CellSpike { sender: CellId, sent: Tick, weight: Level }
 
 // Once a quiet tick has changed nothing, nor will any other, so the cell is settled until it runs.
 type Probe { cell: CellId, is_settled: Bool = false }
 
-pub type Probes { network: read Network, probes: List<Probe>, taps: Taps, decayer: Decayer }
+pub data Settings { has_steps: Bool = false }
 
-pub fn Probes.new(network: Network, cells: [CellId]) -> Probes {
+pub type Probes {
+  network: read Network,
+  settings: Settings,
+  probes: List<Probe>,
+  taps: Taps,
+  decayer: Decayer,
+}
+
+pub fn Probes.new(network: Network, cells: [CellId], settings: Settings) -> Probes {
   Probes {
     network,
+    settings,
     probes: Set.of(cells).keys().map(cell => Probe { cell }),
     taps: Taps(network, cells),
     decayer: Decayer(),
@@ -38,45 +52,46 @@ pub fn Probes.watch(
   edit entries: List<Entry>,
 ) {
   all_due = processor.due_at(@taps)
-  for edit probe in @probes {
-    due = if all_due.get(probe.cell) is some(indexes) { indexes[..] } else { [] }
-    if processor.input_of(probe.cell, due) is some(input) {
-      probe.is_settled = false
-      entries.push(run_entry(@network, processor, stimulus, probe.cell, due, input, edit @decayer))
-    } else if not probe.is_settled {
-      match quiet_entry(processor, probe.cell, edit @decayer) {
+  for position in 0..@probes.size {
+    Probe { cell, is_settled } = @probes[position]
+    due = if all_due.get(cell) is some(indexes) { indexes[..] } else { [] }
+    if processor.input_of(cell, due) is some(input) {
+      @probes[position].is_settled = false
+      entries.push(@run_entry(processor, stimulus, cell, due, input))
+    } else if not is_settled {
+      match @quiet_entry(processor, cell) {
         some(entry) => entries.push(entry)
-        none => probe.is_settled = true
+        none => @probes[position].is_settled = true
       }
     }
   }
 }
 
-fn quiet_entry(processor: Processor, cell: CellId, edit decayer: Decayer) -> Entry? {
+fn Probes.quiet_entry(edit self, processor: Processor, cell: CellId) -> Entry? {
   tick = processor.now
   if tick == 0 { return none }
-  registers = processor.faded(cell, tick, edit decayer)
-  if registers == processor.faded(cell, tick - 1, edit decayer) { return none }
+  registers = processor.faded(cell, tick, edit @decayer)
+  if registers == processor.faded(cell, tick - 1, edit @decayer) { return none }
   Entry { cell, tick, registers, run: none }
 }
 
-fn run_entry(
-  network: Network,
+fn Probes.run_entry(
+  edit self,
   processor: Processor,
   stimulus: Stimulus,
   cell: CellId,
   due: [Size],
   input: Int,
-  edit decayer: Decayer,
 ) -> Entry {
   tick = processor.now
-  trace = processor.trace(cell, input, edit decayer)
-  position = network.layer_of(cell)
-  (x, y) = network.layers[position].place_of(cell)
+  trace = processor.trace(cell, input, edit @decayer)
+  position = @network.layer_of(cell)
+  (x, y) = @network.layers[position].place_of(cell)
   run = CellRun {
     touches: stimulus.touches(tick, position, x, y),
-    spikes: spikes_across(network, due, tick),
+    spikes: spikes_across(@network, due, tick),
     input,
+    steps: if @settings.has_steps { trace.steps } else { [] },
     fired: trace.fired,
   }
 

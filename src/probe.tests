@@ -7,7 +7,7 @@ const programs = "program relay\nfire\nend\nprogram hold\nleak v 40\nadd v in\ne
 fn entries_of(network_text: Str, stimulus_text: Str, cells: [CellId]) -> List<Entry> {
   network = read_network(network_text, assemble(programs))
   var stimulus = read_stimulus(stimulus_text, network), entries = List<Entry>()
-  var processor = Processor(network), probes = Probes(network, cells)
+  var processor = Processor(network), probes = Probes(network, cells, Settings {})
   for tick in 0..stimulus.ticks {
     stimulus.play(tick, network.layers, (cell, weight) => processor.stimulate(cell, weight))
     probes.watch(processor, stimulus, edit entries)
@@ -44,6 +44,7 @@ test "a spike is traced to its sender, after the longest delay" {
     touches: [Touch { line: 3, weight: 100 }],
     spikes: [CellSpike { sender: 4, sent: 2, weight: -7 }],
     input: 93,
+    steps: [],
     fired: true,
   }
 

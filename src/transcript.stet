@@ -1,7 +1,10 @@
 // Puts a probe's entries into words.
+import ./instruction { Instruction }
 import ./level { clamped }
+import ./listing { describe }
 import ./network { CellId, Network }
 import ./probe { Entry }
+import ./program { Step }
 
 pub fn write_entry<E>(entry: Entry, network: Network, write: fn([u8]) fails E) {
   state = match entry.run {
@@ -19,6 +22,18 @@ pub fn write_entry<E>(entry: Entry, network: Network, write: fn([u8]) fails E) {
   }
 
   write("  in {stored(run.input)}\n")
+  code = network.layers[network.layer_of(entry.cell)].program.code
+  for step in run.steps { write(step_line(step, code[step.position])) }
+}
+
+fn step_line(step: Step, instruction: Instruction) -> Text {
+  outcome = match step.effect {
+    :wrote(exact) => ": {instruction.register.word} {stored(exact)}"
+    :tested(held) => if held { ": yes" } else { ": no" }
+    :halted | :fired | :jumped => ""
+  }
+
+  "  {step.position} {describe(instruction, step.position)}{outcome}\n"
 }
 
 fn name_of(cell: CellId, network: Network) -> Text {
