@@ -19,19 +19,31 @@ type Command =
   | list(programs: cli.File)  // show the bytes of each program
 
 data RunOptions {
-  budget: Budget = 10_000,  // the instructions that fit in one tick
-  chart: Style = :raster,   // a row for each cell, a picture of each tick, or no chart
-  show: List<Text>,         // chart only this layer
-  probe: List<Text>,        // show what happens inside this cell, such as 'eye[3,0]'
-  steps: Bool,              // show the instructions that a probed cell runs
-} where not steps or not probe.is_empty(), "--steps needs --probe"
+  budget: Budget = 10_000,   // the instructions that fit in one tick
+  chart: Style = :raster,    // a row for each cell, a picture of each tick, or no chart
+  show: List<Text>,          // chart only this layer
+  probe: List<Text>,         // show what happens inside this cell, such as 'eye[3,0]'
+  steps: Bool,               // show the instructions that a probed cell runs
+  probe_from: WindowEdge?,   // the first tick that's probed
+  probe_until: WindowEdge?,  // the first tick that isn't
+}
+  where not steps or not probe.is_empty(), "--steps needs --probe",
+    probe_from is none or not probe.is_empty(), "--probe-from needs --probe",
+    probe_until is none or not probe.is_empty(), "--probe-until needs --probe",
+    not (probe_until is some(until) and until <= (probe_from else 0)),
+    "--probe-until has to be later than --probe-from, which is 0 by default"
 
 type Budget = Int where it >= 1
+type WindowEdge = Int where it >= 0
 
 Command is cli.Cli
 
 RunOptions is cli.Cli {
-  chart as "--chart", show as "--show LAYER", probe as "--probe CELL"
+  chart as "--chart",
+  show as "--show LAYER",
+  probe as "--probe CELL",
+  probe_from as "--probe-from T",
+  probe_until as "--probe-until T"
 }
 
 // A mistake in what the user supplied.
@@ -64,7 +76,7 @@ fn run(
   network = parse_file(network_file, text => read_network(text, programs))
   stimulus = parse_file(stimulus_file, text => read_stimulus(text, network))
   chart = Chart(options.chart, shown_layers(network, options.show), options.budget)
-  probes = probes_for(network, probed, Settings { has_steps: options.steps })
+  probes = probes_for(network, probed, options)
   io.with_stdout(write => report.run(network, stimulus, chart, probes, write, flush_stdout))
 }
 
@@ -85,13 +97,14 @@ fn shown_layers(network: Network, names: [Text]) -> List<Layer> {
   })
 }
 
-fn probes_for(network: Network, names: [CellName], settings: Settings) -> Probes? {
+fn probes_for(network: Network, names: [CellName], options: RunOptions) -> Probes? {
   if names.is_empty() { return none }
   cells = names.map(name => name.find(network) catch missing {
     fail BadInput { message: "--probe '{name.text}': {missing.reason}" }
   })
 
-  Probes(network, cells, settings)
+  from = options.probe_from else 0
+  Probes(network, cells, Settings { has_steps: options.steps, from, until: options.probe_until })
 }
 
 fn list(file: cli.File) {

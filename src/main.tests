@@ -695,3 +695,203 @@ test "a clamped value is shown with the exact one" with scenarios {
   options = "--budget 9 --chart off --probe eye[0,0] --steps"
   expect_output(programs, network, stimulus, options, expected)
 }
+
+test "every spike that arrives inside the window has a line, in order" with scenarios {
+  programs = """
+    program relay
+      fire
+    end
+    program idle
+    end
+    """
+  network = """
+    layer top 2x2 relay
+    layer hub 1x1 idle
+    layer bottom 1x1 relay
+    bottom[0,0] hub[0,0] 0 1
+    top[x,y] hub[0,0] 7 1
+    top[1,0] hub[0,0] 7 1
+    top[1,0] hub[0,0] -50 1
+    top[1,0] hub[0,0] 9 2
+    """
+  stimulus = """
+    # Everything meets at the hub.
+    ticks 5
+
+    box top 2x2 until 2
+    box hub 1x1 from 2 until 3 weight 10
+    box bottom 1x1 from 1 until 2
+    disc hub 1 from 2 until 3 weight -4
+    """
+  expected = """
+    probe hub[0,0] tick 2 ran: v 0 a 0 b 0 c 0
+      10 from stimulus line 5
+      -4 from stimulus line 7
+      7 from top[0,0] on tick 1
+      9 from top[1,0] on tick 0
+      -50 from top[1,0] on tick 1
+      7 from top[1,0] on tick 1
+      7 from top[1,0] on tick 1
+      7 from top[0,1] on tick 1
+      7 from top[1,1] on tick 1
+      0 from bottom[0,0] on tick 1
+      in 0
+    top: 8 spikes
+    hub: 0 spikes
+    bottom: 1 spike
+    5 ticks, 12 cell runs, 9 instructions
+    0 ticks overloaded: the busiest ran 5 instructions, budget 10,000
+
+    """
+  options = "--chart off --probe hub[0,0] --steps --probe-from 2 --probe-until 3"
+  expect_output(programs, network, stimulus, options, expected)
+}
+
+test "entries come between a raster's page and its overloads" with scenarios {
+  programs = """
+    program relay
+      fire
+    end
+    program hold
+      leak v 1
+      add v in
+    end
+    """
+  network = """
+    layer eye 2x1 relay
+    layer sum 1x1 hold
+    eye[x,y] sum[0,0] 31 1
+    """
+  stimulus = """
+    ticks 125
+    box eye 2x1 until 1
+    box eye 2x1 from 61 until 62
+    """
+  expected = """
+    tick        0         10        20        30        40        50
+    eye[0,0]    |...........................................................
+    eye[1,0]    |...........................................................
+    overloaded  !!
+
+    probe sum[0,0] tick 58 quiet: v 5 a 0 b 0 c 0
+    probe sum[0,0] tick 59 quiet: v 4 a 0 b 0 c 0
+
+    tick 0 overloaded: 2 instructions, budget 1
+    tick 1 overloaded: 2 instructions, budget 1
+
+    tick        60        70        80        90        100       110
+    eye[0,0]    .|..........................................................
+    eye[1,0]    .|..........................................................
+    overloaded   !!
+
+    probe sum[0,0] tick 60 quiet: v 3 a 0 b 0 c 0
+    probe sum[0,0] tick 61 quiet: v 2 a 0 b 0 c 0
+    probe eye[1,0] tick 61 fired: v 0 a 0 b 0 c 0
+      100 from stimulus line 3
+      in 100
+    probe sum[0,0] tick 62 ran: v 63 a 0 b 0 c 0
+      31 from eye[0,0] on tick 61
+      31 from eye[1,0] on tick 61
+      in 62
+    probe sum[0,0] tick 63 quiet: v 62 a 0 b 0 c 0
+
+    tick 61 overloaded: 2 instructions, budget 1
+    tick 62 overloaded: 2 instructions, budget 1
+
+    tick        120
+
+    eye: 4 spikes
+    sum: 0 spikes
+    125 ticks, 6 cell runs, 8 instructions
+    4 ticks overloaded: the busiest ran 2 instructions, budget 1
+
+    """
+  options = "--budget 1 --show eye --probe sum[0,0] --probe eye[1,0] --probe sum[0,0] --probe-from 58 --probe-until 64"
+  expect_output(programs, network, stimulus, options, expected)
+}
+
+test "entries follow frames, and a window can end after the run" with scenarios {
+  programs = """
+    program relay
+      fire
+    end
+    program leaky
+      decay v 128
+      add v in
+      below v 100 done
+      fire
+      set v 0
+    done:
+    end
+    """
+  network = """
+    layer eye 2x1 relay
+    layer sum 1x1 leaky
+    eye[x,y] sum[0,0] 3 1
+    """
+  stimulus = """
+    ticks 5
+    box eye 2x1 until 1
+    box eye 1x1 from 2 until 3
+    """
+  expected = """
+    tick  0   1!  2   3!  4
+    eye   ##  ..  #.  ..  ..
+
+    sum   .   .   .   .   .
+
+    probe eye[0,0] tick 0 fired: v 0 a 0 b 0 c 0
+      100 from stimulus line 2
+      in 100
+    probe sum[0,0] tick 1 ran: v 6 a 0 b 0 c 0
+      3 from eye[0,0] on tick 0
+      3 from eye[1,0] on tick 0
+      in 6
+    probe sum[0,0] tick 2 quiet: v 3 a 0 b 0 c 0
+    probe eye[0,0] tick 2 fired: v 0 a 0 b 0 c 0
+      100 from stimulus line 3
+      in 100
+    probe sum[0,0] tick 3 ran: v 4 a 0 b 0 c 0
+      3 from eye[0,0] on tick 2
+      in 3
+    probe sum[0,0] tick 4 quiet: v 2 a 0 b 0 c 0
+
+    tick 1 overloaded: 3 instructions, budget 2
+    tick 3 overloaded: 3 instructions, budget 2
+
+    eye: 3 spikes
+    sum: 0 spikes
+    5 ticks, 5 cell runs, 9 instructions
+    2 ticks overloaded: the busiest ran 3 instructions, budget 2
+
+    """
+  options = "--budget 2 --chart frames --probe sum[0,0] --probe eye[0,0] --probe-until 1000"
+  expect_output(programs, network, stimulus, options, expected)
+}
+
+test "a window that starts after the run has no entries" with scenarios {
+  from = each("7", "4294967296", "9223372036854775807")
+  with_tool(() => {
+    expect run_command("run cells net bar --probe eye[0,0] --probe-from {from}")
+      == run_command("run cells net bar")
+  })
+}
+
+test "probe options that make no sense" with scenarios {
+  with_tool(() => {
+    for (options, complaint) in [
+      ("--steps", "--steps needs --probe"),
+      ("--probe-from 0", "--probe-from needs --probe"),
+      ("--probe-until 5", "--probe-until needs --probe"),
+      ("--probe eye[1,0] --probe-from -1", "--probe-from"),
+      ("--probe eye[1,0] --probe-until -1", "--probe-until"),
+      ("--probe eye[1,0] --probe-until 0", "--probe-until has to be later"),
+      ("--probe eye[1,0] --probe-from 3 --probe-until 3", "--probe-until has to be later"),
+      ("--probe ear[1,0] --probe-from 30 --probe-until 20", "--probe-until has to be later"),
+    ] {
+      outcome = run_command("run cells net bar {options}")
+      expect outcome.exit_code == 2 and outcome.stdout == ""
+      expect outcome.stderr.contains(complaint)
+    }
+  })
+}

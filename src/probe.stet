@@ -24,7 +24,12 @@ pub data CellSpike { sender: CellId, sent: Tick, weight: Level }
 // Once a quiet tick has changed nothing, nor will any other, so the cell is settled until it runs.
 type Probe { cell: CellId, is_settled: Bool = false }
 
-pub data Settings { has_steps: Bool = false }
+// Only the ticks `from..until` have entries.
+pub data Settings { has_steps: Bool = false, from: Int = 0, until: Int? = none }
+
+fn Settings.includes(self, tick: Tick) -> Bool {
+  @from <= tick and not (@until is some(until) and until <= tick)
+}
 
 pub type Probes {
   network: read Network,
@@ -51,6 +56,8 @@ pub fn Probes.watch(
   stimulus: Stimulus,
   edit entries: List<Entry>,
 ) {
+  if not @settings.includes(processor.now) { return }
+
   all_due = processor.due_at(@taps)
   for position in 0..@probes.size {
     Probe { cell, is_settled } = @probes[position]
