@@ -426,6 +426,35 @@ test "the whole output agrees with a slow model's" (seed: u64) with scenarios {
   })
 }
 
+test "probes agree with the slow model, and change nothing else" (seed: u64) with scenarios {
+  set_time_limit(120s)
+  var rng = random.new(seed)
+  plain = any_experiment(edit rng)
+  probed = plain.with_any_probes(edit rng)
+  with_tool(() => {
+    write_file("cells", plain.design.programs_text())
+    write_file("net", plain.design.network_text())
+    write_file("bars", plain.stimulus_text())
+    for style in Style.all {
+      command = "run cells net bars --chart {style.name}"
+      outcome = run_command("{command} {probed.options()}")
+      expect outcome == CommandResult { stdout: probed.output(style.name) }
+      expect without_entries(outcome.stdout) == run_command("{command} {plain.options()}").stdout
+    }
+  })
+}
+
+fn without_entries(output: Str) -> Text {
+  var rest = "", is_in_entry = false
+  for line in output.lines() {
+    is_their_blank = is_in_entry and line == ""
+    is_in_entry = line.starts_with("probe ") or (is_in_entry and line.starts_with("  "))
+    if not (is_in_entry or is_their_blank) { rest.add("{line}\n") }
+  }
+
+  rest
+}
+
 // A file or a pipe only has what's been flushed. `flushed_at` has its size after each flush.
 shared type BufferedOutput { written: List<u8> = [], flushed_at: List<Size> = [] }
 
@@ -448,7 +477,8 @@ test "the output so far is flushed at the end of each page that has an overload"
       Fs, Disk, FileInfo, FileControl = FakeDisk.new() {
   set_time_limit(120s)
   var rng = random.new(seed)
-  experiment = any_experiment(edit rng)
+  plain = any_experiment(edit rng)
+  experiment = each(plain, plain.with_any_probes(edit rng))
   Fs.files["cells"] = experiment.design.programs_text().into_bytes()
   Fs.files["net"] = experiment.design.network_text().into_bytes()
   Fs.files["bars"] = experiment.stimulus_text().into_bytes()

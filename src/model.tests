@@ -158,7 +158,9 @@ fn Coordinate.source_text(self, variable: Str) -> Text {
   "{variable}{if @offset > 0 { "+" } else { "" }}{@offset}"
 }
 
-pub data Sent { due: Int, cell: Int, weight: Int }
+pub type Origin = stimulus(line: Int) | cell(sender: Int, tick: Int)
+
+pub data Sent { due: Int, cell: Int, weight: Int, origin: Origin = :stimulus(0) }
 
 pub data Model { registers: List<[Int; 5]>, spikes: List<Sent> = [] }
 
@@ -166,28 +168,60 @@ pub fn Model.new(design: Design) -> Model {
   Model { registers: List.filled(design.places.size, [0; 5]) }
 }
 
-pub data Expected { ran: List<Int> = [], fired: List<Int> = [], instructions: Int = 0 }
+// `entries` has the lines of each probed cell that has an entry.
+pub data Expected {
+  ran: List<Int> = [],
+  fired: List<Int> = [],
+  instructions: Int = 0,
+  entries: Map<Int, List<Text>> = Map(),
+}
 
-pub fn Model.step(edit self, design: Design, tick: Int) -> Expected {
+pub data Probing { cells: List<Int> = [], has_steps: Bool = false }
+
+pub fn Model.step(edit self, design: Design, tick: Int, probing: Probing = Probing {}) -> Expected {
   var expected = Expected {}
   due = @spikes.filter(spike => spike.due == tick)
   for cell, place in design.places {
     steps = design.programs[place.layer]
+    before = @registers[cell]
     for step in steps { step.decay_once(edit @registers[cell][step.register]) }
     arrived = due.filter(spike => spike.cell == cell)
-    if arrived.is_empty() { continue }
+    if arrived.is_empty() {
+      if probing.cells.has(cell) and @registers[cell] != before {
+        expected.entries[cell] = [heading(place, tick, "quiet", @registers[cell])]
+      }
+
+      continue
+    }
 
     @registers[cell][4] = arrived.sum(spike => spike.weight).clamp(-32_768, 32_767)
     executed = execute(steps, edit @registers[cell])
+    has_fired = executed.any(each => steps[each.position].op == "fire")
+    if probing.cells.has(cell) {
+      var lines = List<Text>()
+      lines.push(heading(place, tick, if has_fired { "fired" } else { "ran" }, @registers[cell]))
+      lines.append(design.spike_lines(arrived))
+      if probing.has_steps {
+        lines.append(executed.map(each => each.line(steps[each.position])))
+      }
+
+      expected.entries[cell] = lines
+    }
+
     expected.ran.push(cell)
     expected.instructions += executed.size
-    if not executed.has("fire") { continue }
+    if not has_fired { continue }
 
     expected.fired.push(cell)
     for row in design.rows {
       for (from, to) in row.pairs {
         if from == cell {
-          @spikes.push(Sent { due: tick + row.delay, cell: to, weight: row.weight })
+          @spikes.push(Sent {
+            due: tick + row.delay,
+            cell: to,
+            weight: row.weight,
+            origin: :cell(cell, tick),
+          })
         }
       }
     }
@@ -205,12 +239,13 @@ fn Step.decay_once(self, edit level: Int) {
   if @op == "leak" { level -= level.sign() * min(level.abs(), @number) }
 }
 
-// Returns the names of the instructions that ran.
-fn execute(steps: [Step], edit registers: [Int; 5]) -> List<Text> {
-  var executed = List<Text>(), position = 0
-  while position < steps.size and not executed.has("halt") {
+// An instruction that ran.
+type Executed { position: Int, exact: Int, jumps: Bool }
+
+fn execute(steps: [Step], edit registers: [Int; 5]) -> List<Executed> {
+  var executed = List<Executed>(), position = 0
+  while position < steps.size {
     step = steps[position]
-    executed.push(step.op)
     left = registers[step.register]
     right = if step.source is some(source) { registers[source] } else { step.number }
     exact = match step.op {
@@ -225,8 +260,50 @@ fn execute(steps: [Step], edit registers: [Int; 5]) -> List<Text> {
 
     registers[step.register] = exact.clamp(-32_768, 32_767)
     jumps = step.op == "jump" or step.op == if left < right { "below" } else { "atleast" }
+    executed.push(Executed { position, exact, jumps })
+    if step.op == "halt" { break }
     position = if jumps { step.goto } else { position + 1 }
   }
 
   executed
+}
+
+pub fn Place.name(self) -> Text { "n{@layer}[{@x},{@y}]" }
+
+fn heading(place: Place, tick: Int, state: Str, registers: [Int; 5]) -> Text {
+  values = List.filled_by(4, register => "{register_names[register]} {registers[register]}")
+  "probe {place.name()} tick {tick} {state}: {values.join(" ")}"
+}
+
+fn Design.spike_lines(self, arrived: [Sent]) -> List<Text> {
+  var lines = List<(List<Int>, Text)>()
+  for spike in arrived {
+    match spike.origin {
+      :stimulus(line) => lines.push(([0, line], "  {spike.weight} from stimulus line {line}"))
+      :cell(sender, tick) => {
+        place = @places[sender]
+        order: List<Int> = [1, place.layer, place.y, place.x, tick, spike.weight]
+        lines.push((order, "  {spike.weight} from {place.name()} on tick {tick}"))
+      }
+    }
+  }
+
+  lines.sorted().map(line => line.1) + ["  in {value_text(arrived.sum(spike => spike.weight))}"]
+}
+
+fn Executed.line(self, step: Step) -> Text {
+  // `list` gives a jump's position where the source has its label.
+  start = "  {@position} {step.source_text().trim_suffix(" at{step.goto}")}"
+  match step.op {
+    "halt" | "fire" => start
+    "jump" => "{start} -> {step.goto}"
+    "below" | "atleast" => "{start} -> {step.goto}: {if @jumps { "yes" } else { "no" }}"
+    else => "{start}: {register_names[step.register]} {value_text(@exact)}"
+  }
+}
+
+fn value_text(exact: Int) -> Text {
+  if exact > 32_767 { return "32767 (clamped from {exact})" }
+  if exact < -32_768 { return "-32768 (clamped from {exact})" }
+  "{exact}"
 }

@@ -1,7 +1,7 @@
 // A slow and obvious `neuron run`, for random experiments. It plays shapes to the slow processor,
 // and writes each mark of a chart at its own column. It calls none of the emulator's code.
 import random { Rng }
-import ./model { Design, Expected, Model, Place, Sent, any_design, any_level }
+import ./model { Design, Expected, Model, Place, Probing, Sent, any_design, any_level }
 
 type Bar {
   corner: Place,
@@ -20,6 +20,9 @@ pub type Experiment {
   ticks: Int,
   budget: Int,
   shown: List<Int>,
+  probing: Probing = Probing {},
+  probe_from: Int? = none,
+  probe_until: Int? = none,
 }
 
 pub fn any_experiment(edit rng: Rng) -> Experiment {
@@ -35,6 +38,18 @@ pub fn any_experiment(edit rng: Rng) -> Experiment {
       if rng.chance(0.3) { 0 } else { 1 + rng.below(6) },
       _ => rng.below(layers),
     ),
+  }
+}
+
+// The same cell may be named twice, and the window may reach past the run.
+pub fn Experiment.with_any_probes(self, edit rng: Rng) -> Experiment {
+  cells = List.filled_by(1 + rng.below(8), _ => rng.below(@design.places.size))
+  from: Int? = if rng.chance(0.5) { rng.below(@ticks + 3) } else { none }
+  Experiment {
+    ..self,
+    probing: Probing { cells, has_steps: rng.chance(0.7) },
+    probe_from: from,
+    probe_until: if rng.chance(0.5) { (from else 0) + 1 + rng.below(@ticks) } else { none },
   }
 }
 
@@ -63,7 +78,12 @@ pub fn Experiment.stimulus_text(self) -> Text {
 }
 
 pub fn Experiment.options(self) -> Text {
-  "--budget {@budget}{@shown.map(layer => " --show n{layer}").join("")}"
+  var options = "--budget {@budget}{@shown.map(layer => " --show n{layer}").join("")}"
+  for cell in @probing.cells { options.add(" --probe {@design.places[cell].name()}") }
+  if @probing.has_steps { options.add(" --steps") }
+  if @probe_from is some(tick) { options.add(" --probe-from {tick}") }
+  if @probe_until is some(tick) { options.add(" --probe-until {tick}") }
+  options
 }
 
 fn Bar.covers(self, place: Place, tick: Int) -> Bool {
@@ -78,14 +98,19 @@ fn Experiment.play(self) -> List<Expected> {
   var slow = Model(@design), ticks = List<Expected>()
   for tick in 0..@ticks {
     for cell, place in @design.places {
-      for bar in @bars {
+      for index, bar in @bars {
         if bar.covers(place, tick) {
-          slow.spikes.push(Sent { due: tick, cell, weight: bar.weight })
+          slow.spikes.push(Sent {
+            due: tick,
+            cell,
+            weight: bar.weight,
+            origin: :stimulus(index + 2),
+          })
         }
       }
     }
 
-    ticks.push(slow.step(@design, tick))
+    ticks.push(slow.step(@design, tick, @probing))
   }
 
   ticks
@@ -107,6 +132,9 @@ pub fn Experiment.deliveries(self, style: Str) -> List<Text> {
     page = ticks[first..].first_items(page_size)
     if style == "raster" { lines.append(@raster(page, first)) }
     if style == "frames" { lines.append(@frames(page, first)) }
+    entries = @entries(page, first)
+    lines.append(entries)
+    if style != "off" and not entries.is_empty() { lines.push("") }
     for index, tick in page {
       if tick.instructions > @budget {
         lines.push(
@@ -124,6 +152,19 @@ pub fn Experiment.deliveries(self, style: Str) -> List<Text> {
 
   deliveries.push(joined(lines + @totals(ticks)))
   deliveries
+}
+
+fn Experiment.entries(self, page: [Expected], first: Int) -> List<Text> {
+  var lines = List<Text>()
+  for index, tick in page {
+    if not ((@probe_from else 0) <= first + index < (@probe_until else @ticks)) { continue }
+    for position, cell in @probing.cells {
+      if @probing.cells[..position].has(cell) { continue }
+      if tick.entries.get(cell) is some(entry) { lines.extend(entry) }
+    }
+  }
+
+  lines
 }
 
 fn joined(lines: [Text]) -> Text { lines.map(line => "{line}\n").join("") }

@@ -1,5 +1,6 @@
 import ./assembler { assemble }
 import ./chart { Style }
+import ./probe { Settings }
 import ./stimulus { read_stimulus }
 import ./wiring { read_network }
 
@@ -27,12 +28,13 @@ test "only a page with an overload costs a flush" {
     (:frames, 3, 0),
     (:off, 3, 0),
   )
+  probes = if each(false, true) { some(Probes(network, [0], Settings {})) } else { none }
   var flushes = 0
   run(
     network,
     stimulus,
     Chart(style, network.layers, budget),
-    none,
+    probes,
     _ => {},
     () => { flushes += 1 },
   )
