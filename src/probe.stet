@@ -37,6 +37,7 @@ pub type Probes {
   probes: List<Probe>,
   taps: Taps,
   decayer: Decayer,
+  pub readonly entries: List<Entry> = [],  // Those since the last `take_entries`.
 }
 
 pub fn Probes.new(network: Network, cells: [CellId], settings: Settings) -> Probes {
@@ -50,13 +51,11 @@ pub fn Probes.new(network: Network, cells: [CellId], settings: Settings) -> Prob
 }
 
 // Adds the entries for the processor's next tick, whose stimulus has just been played.
-pub fn Probes.watch(
-  edit self,
-  processor: Processor,
-  stimulus: Stimulus,
-  edit entries: List<Entry>,
-) {
+pub fn Probes.watch(edit self, processor: Processor, stimulus: Stimulus) {
   if not @settings.includes(processor.now) { return }
+
+  // An empty tick is so quick that looking each cell up would double its time.
+  if processor.is_idle() and @probes.all(probe => probe.is_settled) { return }
 
   all_due = processor.due_at(@taps)
   for position in 0..@probes.size {
@@ -64,15 +63,18 @@ pub fn Probes.watch(
     due = if all_due.get(cell) is some(indexes) { indexes[..] } else { [] }
     if processor.input_of(cell, due) is some(input) {
       @probes[position].is_settled = false
-      entries.push(@run_entry(processor, stimulus, cell, due, input))
+      entry = @run_entry(processor, stimulus, cell, due, input)
+      @entries.push(entry)
     } else if not is_settled {
       match @quiet_entry(processor, cell) {
-        some(entry) => entries.push(entry)
+        some(entry) => @entries.push(entry)
         none => @probes[position].is_settled = true
       }
     }
   }
 }
+
+pub fn Probes.take_entries(edit self) -> List<Entry> { replace(edit @entries, []) }
 
 fn Probes.quiet_entry(edit self, processor: Processor, cell: CellId) -> Entry? {
   tick = processor.now

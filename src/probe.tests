@@ -6,15 +6,15 @@ const programs = "program relay\nfire\nend\nprogram hold\nleak v 40\nadd v in\ne
 
 fn entries_of(network_text: Str, stimulus_text: Str, cells: [CellId]) -> List<Entry> {
   network = read_network(network_text, assemble(programs))
-  var stimulus = read_stimulus(stimulus_text, network), entries = List<Entry>()
+  var stimulus = read_stimulus(stimulus_text, network)
   var processor = Processor(network), probes = Probes(network, cells, Settings {})
   for tick in 0..stimulus.ticks {
     stimulus.play(tick, network.layers, (cell, weight) => processor.stimulate(cell, weight))
-    probes.watch(processor, stimulus, edit entries)
+    probes.watch(processor, stimulus)
     _ = processor.step()
   }
 
-  entries
+  probes.take_entries()
 }
 
 test "a cell has entries when it runs, and for as long as it then decays" {

@@ -229,6 +229,9 @@ fn Processor.run_awake_cells(edit self) -> Activity {
 
 // The rest lets a probe look at what the next `step` will do, without changing it.
 
+// Whether no spike at all will arrive.
+pub fn Processor.is_idle(self) -> Bool { @inbox.awake.is_empty() and @traffic.is_idle() }
+
 pub fn Processor.due_at(self, taps: Taps) -> Map<CellId, List<Size>> { @traffic.due_at(taps) }
 
 // The exact sum of the spikes that reach a cell, if any do. `due` has the connections that bring

@@ -2,7 +2,7 @@
 // long run takes no more memory than a short one.
 import ./chart { Chart }
 import ./network { Network }
-import ./probe { Entry, Probes }
+import ./probe { Probes }
 import ./processor { Activity, Processor }
 import ./stimulus { Stimulus }
 import ./transcript { write_entry }
@@ -48,12 +48,13 @@ pub fn run<E>(
     invariant Processor.step.calls.size == first
     invariant is_flushed()
 
-    var entries = List<Entry>()
     size = min(page_size, ticks - first)
-    page = run_page(edit processor, edit stimulus, network, size, edit probes, edit entries)
+    page = run_page(edit processor, edit stimulus, edit probes, network, size)
     chart.draw(page, write)
-    for entry in entries { write_entry(entry, network, write) }
-    if not entries.is_empty() and chart.style != :off { write("\n") }
+    if edit probes is some(watching) and not watching.entries.is_empty() {
+      for entry in watching.take_entries() { write_entry(entry, network, write) }
+      if chart.style != :off { write("\n") }
+    }
 
     overloads = write_overloads(page, chart.budget, write)
     if overloads > 0 {
@@ -76,10 +77,9 @@ pub fn run<E>(
 fn run_page(
   edit processor: Processor,
   edit stimulus: Stimulus,
+  edit probes: Probes?,
   network: Network,
   ticks: Size,
-  edit probes: Probes?,
-  edit entries: List<Entry>,
 ) -> List<Activity> {
   claim Processor.step.calls.size == ticks
   claim every Processor.step returned tick { result.has(tick) }
@@ -96,7 +96,7 @@ fn run_page(
       network.layers,
       (cell, weight) => processor.stimulate(cell, weight),
     )
-    if edit probes is some(watching) { watching.watch(processor, stimulus, edit entries) }
+    if edit probes is some(watching) { watching.watch(processor, stimulus) }
     page.push(processor.step())
   }
 

@@ -184,6 +184,9 @@ fn Spike.send(self, network: Network, edit ring: Ring<Spike>, age: u16) {
   if @next < @end { ring.schedule(network.connections[@next].delay - age, self) }
 }
 
+// Whether no spike will cross a connection on the next tick.
+pub fn Traffic.is_idle(self) -> Bool { @ring.peek().is_empty() }
+
 // The connections that lead to a few cells. From each connection, `skips` has how far it is to the
 // next of those, or as much of the way as fits, so a spike's others needn't be looked at.
 pub type Taps { skips: List<u8> }
