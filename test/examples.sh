@@ -18,5 +18,11 @@ expect_line 'tick 49 overloaded: 32 instructions, budget 30'
 expect_line 'tick 50 overloaded: 40 instructions, budget 30'
 expect_line '2 ticks overloaded: the busiest ran 40 instructions, budget 30'
 
+"$PROGRAM" run "$examples/cells.asm" "$examples/motion.net" "$examples/slow.stim" --chart off \
+  --probe 'right[3,0]' --steps > out
+expect_line 'right: 0 spikes'
+expect_line '  50 from onset[2,0] on tick 7'
+expect_line '  50 from onset[3,0] on tick 10'
+
 "$PROGRAM" list "$examples/cells.asm" > out
 expect_line '    3  58 00 00 04  add v in'

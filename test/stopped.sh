@@ -24,10 +24,11 @@ echo "exit $code" >> out
 printf 'neuron: "standard output": the disk is full\nexit 2\n' > expected
 compare 'on a full disk'
 
-# Takes a chart, the ticks in two of its pages, and where the output goes. The second page has an
-# overloaded tick. The tick after that page has 10^11 spikes, so it's still running at the kill.
+# Takes a chart, the ticks in two of its pages, where the output goes, and any more options. The
+# second page has an overloaded tick. The tick after that page has 10^11 spikes, so it's still running
+# at the kill.
 kill_after_two_pages() {
-  options="--budget 2 --chart $1 --show eye"
+  options="--budget 2 --chart $1 --show eye ${4:-}"
   shapes="box eye 2x1
 box eye 3x1 from $(($2 / 2)) until $(($2 / 2 + 1))"
   printf 'ticks %d\n%s\n' "$2" "$shapes" > stimulus
@@ -57,5 +58,7 @@ for destination in out pipe; do
   kill_after_two_pages frames 34 "$destination"
   kill_after_two_pages raster 120 "$destination"
 done
+
+kill_after_two_pages raster 120 pipe '--probe eye[2,0] --steps'
 
 exit "$failed"
