@@ -2,7 +2,9 @@
 import ./decay { Decay, Decayer, tick_by_tick }
 import ./instruction { Instruction, Register, decode, instruction_bytes }
 import ./level { Level, Tick, clamped }
-import ./semantics { Run, decay_for, decayed, decays_only_cost, run_from, run_of }
+import ./semantics {
+  Run, Turn, decay_for, decayed, decays_only_cost, run_from, run_of, turns_from, turns_of,
+}
 
 // So that a jump's one byte can reach any later instruction.
 pub const max_instructions = 256
@@ -158,11 +160,43 @@ pub data Step { position: Size, effect: Effect }
 // A run, with the registers that it left and each of its instructions.
 pub data Trace { kept: Registers, fired: Bool, steps: List<Step> }
 
+pub spec fn are_steps_of(steps: [Step], code: [Instruction], turns: [Turn]) -> Bool {
+  steps.size == turns.size and every index, step in steps { step.tells(code, turns[index]) }
+}
+
+spec fn Step.tells(self, code: [Instruction], turn: Turn) -> Bool {
+  instruction = code.get(turn.position) else return false
+  @position == turn.position and match instruction.op {
+    :halt => @effect is :halted
+    :fire => @effect is :fired
+    :jump => @effect is :jumped
+    :below | :atleast => @effect is :tested(held) and held == turn.before.jumps(instruction)
+    :decay | :leak | :set | :add | :sub | :scale | :min | :max =>
+      @effect is :wrote(exact) and exact == turn.before.exact(instruction)
+  }
+}
+
 // Works out the run of a cell whose registers have already decayed.
 pub fn Program.trace(self, kept: Registers, input: Int) -> Trace {
+  claim terminates
+  claim never panics
+
+  spec meant = run_of(@code, kept, input)
+  spec turns = turns_of(@code, kept, input)
+  claim result.kept == meant.kept() and result.fired == meant.fired
+
+  // Its steps are those that run, and are as many as the budget is charged for.
+  claim are_steps_of(result.steps, @code, turns)
+  claim result.steps.size == meant.instructions
+
   var registers = [kept[0], kept[1], kept[2], kept[3], clamped(input)]
   var next = 0, steps = List<Step>(), fired = false
   while next < @code.size {
+    invariant run_from(@code, next, Run { registers, fired, instructions: steps.size }) == meant
+    invariant steps.size <= turns.size and are_steps_of(steps, @code, turns[..steps.size])
+    invariant turns[steps.size..]
+      == turns_from(@code, next, Run { registers, fired, instructions: steps.size })
+
     instruction = @code[next]
     effect = execute(instruction, edit registers)
     steps.push(Step { position: next, effect })
@@ -180,6 +214,8 @@ pub fn Program.trace(self, kept: Registers, input: Int) -> Trace {
 
 // What's left of a cell's registers after some quiet ticks.
 pub fn Program.faded(self, kept: Registers, elapsed: Tick, edit decayer: Decayer) -> Registers {
+  claim result == decayed(@code, kept, elapsed)
+
   var registers = [kept[0], kept[1], kept[2], kept[3], 0]
   @catch_up(edit registers, elapsed, edit decayer)
   [registers[0], registers[1], registers[2], registers[3]]

@@ -48,10 +48,37 @@ pub spec fn run_from(code: [Instruction], position: Int, run: Run) -> Run {
   run_from(code, position + 1 + if run.jumps(instruction) { instruction.skip } else { 0 }, after)
 }
 
+// An instruction that runs, and the run up to there.
+pub spec data Turn { position: Int, before: Run }
+
+// The instructions that `run_from` runs, in order. Each of them is counted.
+pub spec fn turns_from(code: [Instruction], position: Int, run: Run) -> [Turn] {
+  decreases max(code.size - position, 0)
+  claim run.instructions + result.size == run_from(code, position, run).instructions
+
+  instruction = code.get(position) else return []
+  turn = Turn { position, before: run }
+  if instruction.op == :halt { return [turn] }
+  next = position + 1 + if run.jumps(instruction) { instruction.skip } else { 0 }
+  [turn] + turns_from(code, next, run.after(instruction))
+}
+
+pub spec fn turns_of(code: [Instruction], kept: [Level; 4], input: Int) -> [Turn] {
+  registers = [kept[0], kept[1], kept[2], kept[3], nearest_level(input)]
+  turns_from(code, 0, Run { registers, fired: false, instructions: 0 })
+}
+
 spec fn Run.after(self, instruction: Instruction) -> Run {
+  var registers = @registers
+  registers[Int(instruction.register)] = nearest_level(@exact(instruction))
+  Run { registers, fired: @fired or instruction.op == :fire, instructions: @instructions + 1 }
+}
+
+// What an instruction gives its register, before that's clamped.
+pub spec fn Run.exact(self, instruction: Instruction) -> Int {
   left = Int(@registers[Int(instruction.register)])
   right = @operand(instruction)
-  exact = match instruction.op {
+  match instruction.op {
     :set => right
     :add => left + right
     :sub => left - right
@@ -60,13 +87,9 @@ spec fn Run.after(self, instruction: Instruction) -> Run {
     :max => max(left, right)
     :halt | :fire | :decay | :leak | :below | :atleast | :jump => left
   }
-
-  var registers = @registers
-  registers[Int(instruction.register)] = nearest_level(exact)
-  Run { registers, fired: @fired or instruction.op == :fire, instructions: @instructions + 1 }
 }
 
-spec fn Run.jumps(self, instruction: Instruction) -> Bool {
+pub spec fn Run.jumps(self, instruction: Instruction) -> Bool {
   is_below = @registers[Int(instruction.register)] < @operand(instruction)
   instruction.op == :jump or instruction.op == if is_below { :below } else { :atleast }
 }

@@ -152,6 +152,8 @@ pub fn Stimulus.touches(self, tick: Tick, layer: Size, x: Int, y: Int) -> List<T
 }
 
 fn Shape.covers(self, tick: Tick, x: Int, y: Int) -> Bool {
+  claim result == @is_over(tick, x, y)
+
   (left, top) = @corner(tick)
   if not (top <= y < top + @outline.height()) { return false }
   (start, end) = @outline.span(y - top)
