@@ -60,7 +60,7 @@ pub fn Probes.watch(edit self, processor: Processor, stimulus: Stimulus) {
   all_due = processor.due_at(@taps)
   for position in 0..@probes.size {
     Probe { cell, is_settled } = @probes[position]
-    due = if all_due.get(cell) is some(indexes) { indexes[..] } else { [] }
+    due = all_due.to(cell)
     if processor.input_of(cell, due) is some(input) {
       @probes[position].is_settled = false
       entry = @run_entry(processor, stimulus, cell, due, input)
@@ -89,7 +89,7 @@ fn Probes.run_entry(
   processor: Processor,
   stimulus: Stimulus,
   cell: CellId,
-  due: [Size],
+  due: [Int],
   input: Int,
 ) -> Entry {
   tick = processor.now
@@ -107,7 +107,7 @@ fn Probes.run_entry(
   Entry { cell, tick, registers: trace.kept, run }
 }
 
-fn spikes_across(network: Network, due: [Size], tick: Tick) -> List<CellSpike> {
+fn spikes_across(network: Network, due: [Int], tick: Tick) -> List<CellSpike> {
   var spikes = due.map(index => {
     connection = network.connections[index]
     CellSpike {

@@ -9,7 +9,7 @@ import ./level { Level, Tick }
 import ./network { CellId, Network }
 import ./program { Registers, Trace }
 import ./semantics { Run, decayed, one_more_tick, run_of }
-import ./traffic { Taps, Traffic, is_any_due, total_due }
+import ./traffic { Due, Taps, Traffic, is_any_due, total_due }
 
 type Cell { registers: Registers = [0; 4], last_run: Tick = 0, layer: u32 }
 
@@ -232,11 +232,11 @@ fn Processor.run_awake_cells(edit self) -> Activity {
 // Whether no spike at all will arrive.
 pub fn Processor.is_idle(self) -> Bool { @inbox.awake.is_empty() and @traffic.is_idle() }
 
-pub fn Processor.due_at(self, taps: Taps) -> Map<CellId, List<Size>> { @traffic.due_at(taps) }
+pub fn Processor.due_at(self, taps: Taps) -> Due { @traffic.due_at(taps) }
 
 // The exact sum of the spikes that reach a cell, if any do. `due` has the connections that bring
 // them.
-pub fn Processor.input_of(self, id: CellId, due: [Size]) -> Int? {
+pub fn Processor.input_of(self, id: CellId, due: [Int]) -> Int? {
   if due.is_empty() { return @inbox.sums[id] }
   (@inbox.sums[id] else 0) + due.sum(index => Int(@network.connections[index].weight))
 }

@@ -185,13 +185,31 @@ fn Spike.send(self, network: Network, edit ring: Ring<Spike>, age: u16) {
 }
 
 // Whether no spike will cross a connection on the next tick.
-pub fn Traffic.is_idle(self) -> Bool { @ring.peek().is_empty() }
+pub fn Traffic.is_idle(self) -> Bool {
+  claim if result {
+    every index in 0..@network.connections.size { crossings(@network, @history, index) == 0 }
+  } by {
+    due_spikes_cross(self)
+  }
+
+  @ring.peek().is_empty()
+}
 
 // The connections that lead to a few cells. From each connection, `skips` has how far it is to the
 // next of those, or as much of the way as fits, so a spike's others needn't be looked at.
 pub type Taps { skips: List<u8> }
+  claim every index, skip in @skips {
+    every later in index..min(index + skip, @skips.size) { @skips[later] > 0 }
+  }
+
+pub spec fn Taps.cover(self, network: Network, cell: Int) -> Bool {
+  @skips.size == network.connections.size
+    and every index, skip in @skips { skip == 0 or not leads_to(network, index, cell) }
+}
 
 pub fn Taps.new(network: Network, cells: [CellId]) -> Taps {
+  claim every cell in cells { result.cover(network, cell) }
+
   var is_tapped = List.filled(network.cell_count(), false)
   for cell in cells { is_tapped[cell] = true }
 
@@ -204,19 +222,56 @@ pub fn Taps.new(network: Network, cells: [CellId]) -> Taps {
   Taps { skips }
 }
 
-// For each tapped cell that a spike will reach on the next tick, the connections that they'll
-// cross.
-pub fn Traffic.due_at(self, taps: Taps) -> Map<CellId, List<Size>> {
-  var due = Map<CellId, List<Size>>()
-  for spike in @ring.peek() { spike.tap(@network, taps, edit due) }
+// The connections that spikes will cross on the next tick, by the cell that they lead to.
+pub type Due { by_cell: Map<CellId, List<Int>> = Map() }
+
+pub fn Due.to(self, cell: CellId) -> [Int] {
+  if @by_cell.get(cell) is some(indexes) { indexes } else { [] }
+}
+
+// Each connection that leads to the cell is listed once for each spike that crosses it.
+pub spec fn are_due(indexes: [Int], network: Network, history: History, cell: Int) -> Bool {
+  (every index in indexes { leads_to(network, index, cell) })
+    and every index in 0..network.connections.size {
+      if leads_to(network, index, cell) {
+        indexes.count_of(index) == crossings(network, history, index)
+      }
+    }
+}
+
+// It leaves out the cells that aren't tapped.
+pub fn Traffic.due_at(self, taps: Taps) -> Due {
+  claim every cell: CellId {
+    if taps.cover(@network, cell) { are_due(result.to(cell), @network, @history, cell) }
+  } by {
+    due_spikes_cross(self)
+  }
+
+  var due = Due {}
+  spikes = @ring.peek()
+  for done, spike in spikes {
+    invariant has_tapped(due, taps, @network, spikes[..done])
+
+    spike.tap(@network, taps, edit due)
+  }
+
   due
 }
 
-fn Spike.tap(self, network: Network, taps: Taps, edit due: Map<CellId, List<Size>>) {
+fn Spike.tap(self, network: Network, taps: Taps, edit due: Due) {
+  proved require @fits(network)
+  claim has_gained(due, old due, taps, network, @next, network.connections.size)
+
   connections = network.connections
   var index = Int(@next) + taps.skips[@next]
   while index < @end and connections[index].delay == connections[@next].delay {
-    if taps.skips[index] == 0 { due.get_or_insert(connections[index].target, []).push(index) }
+    invariant @next <= index
+    invariant has_gained(due, old due, taps, network, @next, index)
+
+    if taps.skips[index] == 0 {
+      due.by_cell.get_or_insert(connections[index].target, []).push(index)
+    }
+
     index += max(taps.skips[index], 1)
   }
 }

@@ -10,7 +10,7 @@ fn tapped(rows: Str, cells: [CellId]) -> Text {
   traffic.fire(0)
   for _ in 1..=3 {
     due = traffic.due_at(taps)
-    indexes = due.keys().sorted().flat_map(cell => due[cell])
+    indexes = cells.flat_map(cell => copy due.to(cell))
     ticks.push("({indexes.map(index => "{network.connections[index].weight}").join(",")})")
     traffic.advance(edit inbox)
   }

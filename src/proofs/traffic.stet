@@ -145,3 +145,46 @@ proof fn sum_by_counts(items: [Int], limit: Int, value: fn(Int) -> Int) {
     )
   }
 }
+
+proof fn due_spikes_cross(traffic: Traffic) {
+  claim every index in 0..traffic.network.connections.size {
+    waiting(traffic.ring, 1, group_start(traffic.network, index))
+      == crossings(traffic.network, traffic.history, index)
+  }
+}
+
+spec fn is_tapped(taps: Taps, network: Network, index: Int, cell: Int) -> Bool {
+  leads_to(network, index, cell) and taps.skips.get(index) == 0
+}
+
+// `due` lists each tapped connection once for each of the spikes that are waiting for its group.
+spec fn has_tapped(due: Due, taps: Taps, network: Network, spikes: [Spike]) -> Bool {
+  every cell: CellId {
+    every index: Int {
+      due.to(cell).count_of(index)
+        == if is_tapped(taps, network, index, cell) {
+          starting_at(spikes, group_start(network, index))
+        } else {
+          0
+        }
+    }
+  }
+}
+
+// `due` has gained the tapped connections of the group at `start` that come before `end`.
+spec fn has_gained(
+  due: Due,
+  before: Due,
+  taps: Taps,
+  network: Network,
+  start: Int,
+  end: Int,
+) -> Bool {
+  every cell: CellId {
+    every index: Int {
+      due.to(cell).count_of(index) - before.to(cell).count_of(index) == Int(
+        index < end and is_tapped(taps, network, index, cell) and is_in_group(network, index, start)
+      )
+    }
+  }
+}
