@@ -262,6 +262,9 @@ pub fn Network.layer_of(self, cell: CellId) -> Size {
 
 // The cell that the connection at this index leaves.
 pub fn Network.sender(self, index: Size) -> CellId {
+  require index < @connections.size
+  claim result == @source_of(index)
+
   CellId(@starts.partition_point(start => start <= index) - 1)
 }
 

@@ -32,15 +32,20 @@ fn Settings.includes(self, tick: Tick) -> Bool {
 }
 
 pub type Probes {
-  network: read Network,
+  pub readonly network: read Network,
   settings: Settings,
   probes: List<Probe>,
   taps: Taps,
   decayer: Decayer,
   pub readonly entries: List<Entry> = [],  // Those since the last `take_entries`.
 }
+  claim every probe in @probes { @taps.cover(@network, probe.cell) }
+
+pub spec fn Probes.has(self, cell: CellId) -> Bool { @probes.any(probe => probe.cell == cell) }
 
 pub fn Probes.new(network: Network, cells: [CellId], settings: Settings) -> Probes {
+  claim every cell: CellId { result.has(cell) == cells.has(cell) }
+
   Probes {
     network,
     settings,
@@ -50,8 +55,36 @@ pub fn Probes.new(network: Network, cells: [CellId], settings: Settings) -> Prob
   }
 }
 
+spec fn Entry.is_true(self, processor: Processor, settings: Settings) -> Bool {
+  @tick == processor.now and match @run {
+    some(run) => processor.will_run(@cell, run.input, @registers, run.fired)
+      and if settings.has_steps {
+        processor.will_take(@cell, run.steps)
+      } else {
+        run.steps.size == 0
+      }
+    none => not processor.wakes(@cell)
+      and processor.holds(@cell, @tick, @registers)
+      and not processor.holds(@cell, @tick - 1, @registers)
+  }
+}
+
 // Adds the entries for the processor's next tick, whose stimulus has just been played.
 pub fn Probes.watch(edit self, processor: Processor, stimulus: Stimulus) {
+  proved require identical(@network, processor.network)
+
+  // Each new entry is true.
+  spec earlier = old @entries.size
+  claim earlier <= @entries.size and @entries[..earlier] == old @entries
+  claim every entry in @entries[earlier..] { entry.is_true(processor, @settings) }
+
+  // No run inside the window is left out.
+  claim every probe in old @probes {
+    if @settings.includes(processor.now) and processor.wakes(probe.cell) {
+      any entry in @entries[earlier..] { entry.cell == probe.cell }
+    }
+  }
+
   if not @settings.includes(processor.now) { return }
 
   // An empty tick is so quick that looking each cell up would double its time.
@@ -59,6 +92,16 @@ pub fn Probes.watch(edit self, processor: Processor, stimulus: Stimulus) {
 
   all_due = processor.due_at(@taps)
   for position in 0..@probes.size {
+    invariant @probes.size == old @probes.size
+      and every index, probe in @probes { probe.cell == (old @probes)[index].cell }
+    invariant earlier <= @entries.size and @entries[..earlier] == old @entries
+    invariant every entry in @entries[earlier..] { entry.is_true(processor, @settings) }
+    invariant every probe in (old @probes)[..position] {
+      if processor.wakes(probe.cell) {
+        any entry in @entries[earlier..] { entry.cell == probe.cell }
+      }
+    }
+
     Probe { cell, is_settled } = @probes[position]
     due = all_due.to(cell)
     if processor.input_of(cell, due) is some(input) {
@@ -77,6 +120,9 @@ pub fn Probes.watch(edit self, processor: Processor, stimulus: Stimulus) {
 pub fn Probes.take_entries(edit self) -> List<Entry> { replace(edit @entries, []) }
 
 fn Probes.quiet_entry(edit self, processor: Processor, cell: CellId) -> Entry? {
+  proved require not processor.wakes(cell)
+  claim if result is some(entry) { entry.is_true(processor, @settings) }
+
   tick = processor.now
   if tick == 0 { return none }
   registers = processor.faded(cell, tick, edit @decayer)
@@ -92,6 +138,11 @@ fn Probes.run_entry(
   due: [Int],
   input: Int,
 ) -> Entry {
+  proved require identical(@network, processor.network), processor.is_due(due, cell)
+  proved require processor.wakes(cell) and input == processor.input(cell)
+  claim result.cell == cell and result.is_true(processor, @settings)
+  claim result.run is some(run) and are_spikes_of(run.spikes, @network, due, processor.now)
+
   tick = processor.now
   trace = processor.trace(cell, input, edit @decayer)
   position = @network.layer_of(cell)
@@ -107,7 +158,24 @@ fn Probes.run_entry(
   Entry { cell, tick, registers: trace.kept, run }
 }
 
+// There's one for each of the connections in `due`, with its cell, its weight and its delay.
+spec fn are_spikes_of(spikes: [CellSpike], network: Network, due: [Int], tick: Int) -> Bool {
+  is_permutation(spikes.map(spike => spike.route(tick)), due.map(index => route_of(network, index)))
+}
+
+// A sender, a delay and a weight.
+spec fn CellSpike.route(self, arrival: Int) -> (Int, Int, Level) {
+  (Int(@sender), arrival - @sent, @weight)
+}
+
+spec fn route_of(network: Network, index: Int) -> (Int, Int, Level) {
+  connection = network.connections.get(index) else return (-1, 0, 0)
+  (network.source_of(index), Int(connection.delay), connection.weight)
+}
+
 fn spikes_across(network: Network, due: [Int], tick: Tick) -> List<CellSpike> {
+  claim are_spikes_of(result, network, due, tick)
+
   var spikes = due.map(index => {
     connection = network.connections[index]
     CellSpike {
@@ -117,7 +185,14 @@ fn spikes_across(network: Network, due: [Int], tick: Tick) -> List<CellSpike> {
     }
   })
 
+  spec unsorted = spikes
+  prove unsorted.map(spike => spike.route(tick)) == due.map(index => route_of(network, index))
+
   // Cells are numbered by layer, then y, and then x.
   spikes.sort_by(spike => (spike.sender, spike.sent, spike.weight))
+  prove is_permutation(
+    spikes.map(spike => spike.route(tick)),
+    unsorted.map(spike => spike.route(tick)),
+  )
   spikes
 }

@@ -7,14 +7,14 @@ import ./inbox { Inbox }
 import ./instruction { Instruction }
 import ./level { Level, Tick }
 import ./network { CellId, Network }
-import ./program { Registers, Trace }
-import ./semantics { Run, decayed, one_more_tick, run_of }
-import ./traffic { Due, Taps, Traffic, is_any_due, total_due }
+import ./program { Registers, Step, Trace, are_steps_of }
+import ./semantics { Run, decayed, one_more_tick, run_of, turns_of }
+import ./traffic { Due, Taps, Traffic, are_due, due_adds_up, is_any_due, total_due }
 
 type Cell { registers: Registers = [0; 4], last_run: Tick = 0, layer: u32 }
 
 pub type Processor {
-  network: read Network,
+  pub readonly network: read Network,
   cells: List<Cell>,
   traffic: Traffic,
   inbox: Inbox,
@@ -47,25 +47,25 @@ spec fn Cell.run_at(self, network: Network, tick: Int, input: Int) -> Run {
 }
 
 // Whether any spike reaches a cell on the next step, from outside or across a connection.
-spec fn Processor.wakes(self, id: Int) -> Bool {
+pub spec fn Processor.wakes(self, id: Int) -> Bool {
   0 <= id < @inbox.sums.size
     and (@inbox.sums[id] is not none or is_any_due(@network, @traffic.history, id))
 }
 
 // The exact sum of those spikes.
-spec fn Processor.input(self, id: Int) -> Int {
+pub spec fn Processor.input(self, id: Int) -> Int {
   require 0 <= id < @inbox.sums.size
 
   (@inbox.sums[id] else 0) + total_due(@network, @traffic.history, id)
 }
 
-spec fn Processor.next_run(self, id: Int) -> Run {
+pub spec fn Processor.next_run(self, id: Int) -> Run {
   require 0 <= id < @cells.size
 
   @cells[id].run_at(@network, @now, @input(id))
 }
 
-spec fn Processor.next_cost(self, id: Int) -> Int {
+pub spec fn Processor.next_cost(self, id: Int) -> Int {
   if @wakes(id) { @next_run(id).instructions } else { 0 }
 }
 
@@ -229,24 +229,71 @@ fn Processor.run_awake_cells(edit self) -> Activity {
 
 // The rest lets a probe look at what the next `step` will do, without changing it.
 
-// Whether no spike at all will arrive.
-pub fn Processor.is_idle(self) -> Bool { @inbox.awake.is_empty() and @traffic.is_idle() }
+pub spec fn Processor.is_due(self, due: [Int], id: Int) -> Bool {
+  are_due(due, @network, @traffic.history, id)
+}
 
-pub fn Processor.due_at(self, taps: Taps) -> Due { @traffic.due_at(taps) }
+// What a cell's registers would hold by a tick if it stayed quiet.
+pub spec fn Processor.holds(self, id: Int, tick: Int, registers: Registers) -> Bool {
+  0 <= id < @cells.size and registers == @cells[id].registers_at(@network, tick)
+}
+
+// The next step runs this cell with that result, and on that exact sum.
+pub spec fn Processor.will_run(self, id: Int, input: Int, kept: Registers, fired: Bool) -> Bool {
+  @wakes(id)
+    and input == @input(id)
+    and kept == @next_run(id).kept()
+    and fired == @next_run(id).fired
+}
+
+// These are the instructions that it runs for this cell, and that it counts.
+pub spec fn Processor.will_take(self, id: Int, steps: [Step]) -> Bool {
+  if not @wakes(id) { return false }
+  code = @cells[id].code(@network)
+  turns = turns_of(code, @cells[id].registers_at(@network, @now), @input(id))
+  are_steps_of(steps, code, turns) and steps.size == @next_cost(id)
+}
+
+// Whether no spike at all will arrive.
+pub fn Processor.is_idle(self) -> Bool {
+  claim if result {
+    every id: CellId { not @wakes(id) }
+  }
+
+  @inbox.awake.is_empty() and @traffic.is_idle()
+}
+
+pub fn Processor.due_at(self, taps: Taps) -> Due {
+  claim every id: CellId {
+    if taps.cover(@network, id) { @is_due(result.to(id), id) }
+  }
+
+  @traffic.due_at(taps)
+}
 
 // The exact sum of the spikes that reach a cell, if any do. `due` has the connections that bring
 // them.
 pub fn Processor.input_of(self, id: CellId, due: [Int]) -> Int? {
+  proved require @is_due(due, id)
+  claim (result is not none) == @wakes(id)
+  claim if result is some(sum) { sum == @input(id) }
+
+  proof due_adds_up(due, @network, @traffic.history, id)
   if due.is_empty() { return @inbox.sums[id] }
   (@inbox.sums[id] else 0) + due.sum(index => Int(@network.connections[index].weight))
 }
 
 // What a cell's registers have decayed to by a tick, which can't be before its last run.
 pub fn Processor.faded(self, id: CellId, tick: Tick, edit decayer: Decayer) -> Registers {
+  claim @holds(id, tick, result)
+
   cell = @cells[id]
   @network.layers[cell.layer].program.faded(cell.registers, tick - cell.last_run, edit decayer)
 }
 
 pub fn Processor.trace(self, id: CellId, input: Int, edit decayer: Decayer) -> Trace {
+  proved require @wakes(id) and input == @input(id)
+  claim @will_run(id, input, result.kept, result.fired) and @will_take(id, result.steps)
+
   @network.layers[@cells[id].layer].program.trace(@faded(id, @now, edit decayer), input)
 }

@@ -16,6 +16,8 @@ pub fn run<E>(
   write: fn([u8]) fails E,
   flush: fn() fails E,
 ) {
+  proved require are_on(probes, network)
+
   // Every tick of the stimulus is run, and is on a page that's drawn.
   claim if succeeds { Processor.step.calls.size == old stimulus.ticks }
   claim after Processor.step returned tick {
@@ -81,6 +83,7 @@ fn run_page(
   network: Network,
   ticks: Size,
 ) -> List<Activity> {
+  proved require are_on(probes, processor.network)
   claim Processor.step.calls.size == ticks
   claim every Processor.step returned tick { result.has(tick) }
   claim every each in result {
@@ -101,6 +104,10 @@ fn run_page(
   }
 
   page
+}
+
+spec fn are_on(probes: Probes?, network: Network) -> Bool {
+  if probes is some(watching) { identical(watching.network, network) } else { true }
 }
 
 spec fn is_reported(tick: Activity, budget: Int) -> Bool {

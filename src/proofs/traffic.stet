@@ -188,3 +188,12 @@ spec fn has_gained(
     }
   }
 }
+
+pub proof fn due_adds_up(due: [Int], network: Network, history: History, cell: Int) {
+  require are_due(due, network, history, cell)
+  claim due.sum(index => Int(network.connections[index].weight))
+    == total_due(network, history, cell)
+  claim (due.size > 0) == is_any_due(network, history, cell)
+
+  sum_by_counts(due, network.connections.size, index => weight_for(network, index, cell))
+}
