@@ -47,16 +47,56 @@ Each run ends with its totals. `../tmp/neuron list cells.asm` shows the programs
 | `--chart frames` | A picture of each layer on each tick, with `!` after an overloaded tick |
 | `--chart off` | Only the overloaded ticks and the totals |
 | `--show LAYER` | Chart only this layer. It can be repeated |
+| `--probe CELL` | Show what happens inside this cell, such as `'right[3,0]'`. It can be repeated |
+| `--steps` | Add the instructions that a probed cell runs |
+| `--probe-from T`, `--probe-until T` | The first tick that's probed, and the first that isn't. The default is the whole run |
 
-The exit code is 1 for a mistake in a file or a layer's name, and 2 for a bad option or a failure to
-read or write. It's 102 if memory runs out, and 141 if a run's reader leaves early, as `head` does.
-An overloaded tick isn't an error.
+The exit code is 1 for a mistake in a file or a layer's name, or a probed cell that's outside its
+layer, and 2 for a bad option or a failure to read or write. It's 102 if memory runs out, and 141 if a
+run's reader leaves early, as `head` does. An overloaded tick isn't an error.
 
 A run is printed a page at a time. A page is 60 ticks of a raster, the frames that fit side by side,
 or one tick with `--chart off`. If it has an overloaded tick, then that page, its overload lines and
 everything before them reach the file or pipe before the next tick runs. So however a run is stopped,
 only the page in progress can lose its overloads. Pages with none may be lost too, if they come after
 the last overload.
+
+## Probing a cell
+
+In slow.stim, the bar moves every 3 ticks, and the motion detectors stay silent. A probe shows why.
+
+    ../tmp/neuron run cells.asm motion.net slow.stim --chart off --probe 'right[3,0]' --steps
+
+```
+probe right[3,0] tick 10 ran: v 0 a 0 b 0 c 0
+  50 from onset[2,0] on tick 7
+  in 50
+  0 below in 100 -> 2: yes
+probe right[3,0] tick 11 ran: v 0 a 0 b 0 c 0
+  50 from onset[3,0] on tick 10
+  in 50
+  0 below in 100 -> 2: yes
+eye: 48 spikes
+onset: 8 spikes
+right: 0 spikes
+...
+```
+
+The cell needs both spikes on one tick to reach 100, and they miss each other by one. So it jumps over
+its `fire` both times. In motion.net, change the delay from `onset[x-1,y]` to 4, and they meet.
+
+Entries go by tick, and then in the order that the cells were first named. A page's entries come after
+its chart and before its overload lines. Probes don't depend on `--show`, and never change a run.
+
+| Line | Meaning |
+|-|-|
+| `probe CELL tick T STATE: …` | The cell `fired`, `ran` without firing, or was `quiet`, and these are its registers at the tick's end. A quiet tick has no other lines, and is only shown if a decay or a leak changed a register |
+| `30 from stimulus line 4` | A spike from a shape. These come first, by line |
+| `60 from eye[0,0] on tick 3` | A spike from a cell, which may have fired before `--probe-from`. These go by the sender's layer, y and x, then by that tick, and then by weight |
+| `in 90` | The sum that the program got |
+| `1 add v in: v 105` | With `--steps`, an instruction as `list` shows it. It adds the register that it wrote, or `yes` or `no` for whether its test held |
+
+A value that was clamped is followed by the exact one, as in `in 32767 (clamped from 40000)`.
 
 ## The processor
 
@@ -176,6 +216,12 @@ that don't crash.
   options, and drawing the layers in that order, are only tested.
 - Unless the output fails, every tick is on a page that's passed to the chart. Drawing that page is
   only tested.
+- **A probe's entry is true.** Its registers, whether it ran or fired, and its sum are the processor's
+  for that tick. Its steps are just the instructions that ran and were counted, each with its exact
+  result. Its spikes from cells are just those that arrived, each with its sender, tick and weight. A
+  quiet entry's registers have just changed, and are what decaying on every tick gives.
+- When the probes look at a tick inside their window, each probed cell that runs gets an entry. They can
+  only read the processor and the stimulus, and the claims above hold with probes or without.
 
 No proof covers running out of memory. Outside the parts that can't crash, an index or a sum that
 isn't proved to be in range is checked at run time, so a slip there would stop the command.
@@ -185,12 +231,18 @@ Only tested:
   command's whole output is compared with that of a slow model, which decays every cell on every tick.
   So are the cells' registers, with delays of up to 700 ticks. Discs, wide layers, shapes that
   travel millions of cells and the longest delays have tests of their own.
+- The rest of probing: reading its options, finding a named cell, listing the stimulus's spikes, that no
+  tick of decay is left out and no entry repeated, and the entries' order, wording and place on the
+  page. Random probes are compared with the slow model, and the output without their entries is
+  compared with that of a run that has none.
 - That a run which is killed or stopped by Ctrl-C has delivered each finished page that has an
   overload, and that no other page costs a flush.
 - That a valid file is accepted and a mistake is reported at its line, and that no network file
   crashes its reader.
 - That quiet cells, and shapes that are outside their layer, take no time, and that a chart takes
-  about as long as the run and its text.
+  about as long as the run and its text. So do a few probes: four added up to a tenth to a busy
+  network's time, and a third to an almost empty tick's. Probing takes a byte for each connection, and
+  keeps one page's entries in memory.
 - That the largest network runs. A busy network of four million cells ran about 30 million programs a
   second on one core. With every connection in use and every cell firing, a tick took over a second,
   and 20 ticks took 1.6 GB. Each spike that's still on its way takes 8 bytes, so long delays in a busy
