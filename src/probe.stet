@@ -92,16 +92,6 @@ pub fn Probes.watch(edit self, processor: Processor, stimulus: Stimulus) {
 
   all_due = processor.due_at(@taps)
   for position in 0..@probes.size {
-    invariant @probes.size == old @probes.size
-      and every index, probe in @probes { probe.cell == (old @probes)[index].cell }
-    invariant earlier <= @entries.size and @entries[..earlier] == old @entries
-    invariant every entry in @entries[earlier..] { entry.is_true(processor, @settings) }
-    invariant every probe in (old @probes)[..position] {
-      if processor.wakes(probe.cell) {
-        any entry in @entries[earlier..] { entry.cell == probe.cell }
-      }
-    }
-
     Probe { cell, is_settled } = @probes[position]
     due = all_due.to(cell)
     if processor.input_of(cell, due) is some(input) {

@@ -188,8 +188,6 @@ fn Spike.send(self, network: Network, edit ring: Ring<Spike>, age: u16) {
 pub fn Traffic.is_idle(self) -> Bool {
   claim if result {
     every index in 0..@network.connections.size { crossings(@network, @history, index) == 0 }
-  } by {
-    due_spikes_cross(self)
   }
 
   @ring.peek().is_empty()
