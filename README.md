@@ -231,10 +231,10 @@ Only tested:
   command's whole output is compared with that of a slow model, which decays every cell on every tick.
   So are the cells' registers, with delays of up to 700 ticks. Discs, wide layers, shapes that
   travel millions of cells and the longest delays have tests of their own.
-- The rest of probing: reading its options, finding a named cell, listing the stimulus's spikes, that no
-  tick of decay is left out and no entry repeated, and the entries' order, wording and place on the
-  page. Random probes are compared with the slow model, and the output without their entries is
-  compared with that of a run that has none.
+- The rest of probing: reading its options, finding a named cell, listing the stimulus's spikes, that the
+  probes look at every tick, that no tick of decay is left out and no entry repeated, and the entries'
+  order, wording and place on the page. Random probes are compared with the slow model, and the output
+  without their entries is compared with that of a run that has none.
 - That a run which is killed or stopped by Ctrl-C has delivered each finished page that has an
   overload, and that no other page costs a flush.
 - That a valid file is accepted and a mistake is reported at its line, and that no network file

@@ -77,6 +77,14 @@ pub fn Probes.watch(edit self, processor: Processor, stimulus: Stimulus) {
   spec earlier = old @entries.size
   claim earlier <= @entries.size and @entries[..earlier] == old @entries
   claim every entry in @entries[earlier..] { entry.is_true(processor, @settings) }
+  claim every entry in @entries[earlier..] {
+    if entry.run is some(run) {
+      any Processor.due_at returned due {
+        processor.is_due(due.to(entry.cell), entry.cell)
+          and are_spikes_of(run.spikes, @network, due.to(entry.cell), entry.tick)
+      }
+    }
+  }
 
   // No run inside the window is left out.
   claim every probe in old @probes {
