@@ -240,9 +240,9 @@ Only tested:
 - That a valid file is accepted and a mistake is reported at its line, and that no network file
   crashes its reader.
 - That quiet cells, and shapes that are outside their layer, take no time, and that a chart takes
-  about as long as the run and its text. So do a few probes: four added up to a tenth to a busy
-  network's time, and a third to an almost empty tick's. Probing takes a byte for each connection, and
-  keeps one page's entries in memory.
+  about as long as the run and its text. So do a few probes: four added 10 to 25% to the time of
+  large busy networks, and up to 40% to that of almost empty ticks. Probing takes a byte for each
+  connection, and keeps one page's entries in memory.
 - That the largest network runs. A busy network of four million cells ran about 30 million programs a
   second on one core. With every connection in use and every cell firing, a tick took over a second,
   and 20 ticks took 1.6 GB. Each spike that's still on its way takes 8 bytes, so long delays in a busy
