@@ -1,8 +1,7 @@
 # Notes
 
 ## Open questions
-- **Should a page that has a probe's entries, but no overload, be flushed?** The ticket says that entries are delivered with the page's chart and overload lines. Here they add no flush of their own, so a run that's stopped can lose the entries that come after its last overload.
-- **Is `--probe 'eye[-1,0]'` malformed, or outside its layer?** Here any whole numbers make a well-formed cell, as they do in a network file, so it exits with 1.
+- **Should the message for a line of no known kind mention `set`?** A stimulus with no `set` line has to give the same output as before, so it still lists only `ticks`, `box` and `disc`. A line that starts with `set` has messages of its own.
 
 ## Rules that must always hold
 1. The order in which spikes reach a cell on one tick never changes what it does.
@@ -17,13 +16,17 @@
 10. Every layer that `--show` names is charted, in the order named.
 11. When the output is flushed never changes the text of a run that finishes.
 12. Probing never changes a run. Without the entries and their blank lines, the output is exactly that of a run with no probes, including counts and overloads.
-13. A probe tells the truth: its spikes are exactly those that arrived, its steps are exactly those that ran and were counted, and its registers are what decaying on every tick gives.
+13. A probe tells the truth: its spikes are exactly those that arrived, its steps are exactly those that ran and were counted, and its registers are what the `set` lines and decaying on every tick give.
+14. On a `set` line's tick, its register is exactly its value. No other register is changed, or gains or loses a tick of decay.
+15. A `set` line never makes a cell run, and costs nothing from the budget.
+16. The order of the `set` lines in a valid file never changes a run.
+17. A stimulus with no `set` line gives the same output as it did before there were any, and is as fast.
 
 ## Other rules
 - An overloaded tick runs to its end, so the budget never changes which cells fire, and the exit code is 0.
 - Decays come first in a program, at most one for each register, since rule 2 couldn't hold otherwise. Any other program is refused.
 - The instruction set, the word size, the default budget and the processor's sizes are those in README.md.
-- Only a page that has an overloaded tick costs an extra write. If that write fails, the run ends there.
+- Only a page that has an overloaded tick costs an extra write. If that write fails, the run ends there. A probe's entries add no flush of their own.
 - The ring has no limit. No spike is dropped to save memory, and a run that uses it all stops with 102.
 - A cell runs if any spike reaches it, even if the weights add up to 0.
 - A cell spikes at most once on a tick, however many `fire` instructions it runs. Each still costs 1.
@@ -37,7 +40,8 @@
 - The files are UTF-8. A line that isn't is a mistake, even if it's a comment.
 - A line can end with LF, CR LF or CR.
 - All three files are checked before anything is printed, and only the first mistake that's found is reported. A program's jumps and the order of its decays are checked at its `end`, after its other lines. A missing `ticks` line is reported at line 1.
-- A probed cell is a layer's name and two whole numbers, with no spaces. `eye[01,+0]` is the same cell as `eye[1,0]`, and its entries have the plain name.
+- A cell that's probed or set is a layer's name and two whole numbers, with no spaces. `eye[01,+0]` is the same cell as `eye[1,0]`, and its entries have the plain name. `eye[-1,0]` is well formed, and outside its layer.
+- On the tick that a register is set, its `decay` or `leak` still costs 1 if the cell runs, and `--steps` shows it with the value that was set.
 - The probe options are checked before the files are read. A probed cell is looked up after the files and `--show`.
 - `--probe-from` and `--probe-until` take any tick below 2^63, even one that the clock can't reach.
 - Runs without probes pay nothing for them, a few probes don't much slow a large network, and only the current page's entries are kept in memory.
