@@ -68,6 +68,8 @@ pub table Register | word: Str {
   input            | "in"
 }
 
+pub type KeptRegister = Register where it != :input
+
 pub type Operand = number(Level) | register(Register)
 
 pub data Instruction {

@@ -162,7 +162,10 @@ pub type Origin = stimulus(line: Int) | cell(sender: Int, tick: Int)
 
 pub data Sent { due: Int, cell: Int, weight: Int, origin: Origin = :stimulus(0) }
 
-pub data Model { registers: List<[Int; 5]>, spikes: List<Sent> = [] }
+// A `set` line.
+pub data Store { tick: Int, cell: Int, register: Int, value: Int }
+
+pub data Model { registers: List<[Int; 5]>, spikes: List<Sent> = [], stores: List<Store> = [] }
 
 pub fn Model.new(design: Design) -> Model {
   Model { registers: List.filled(design.places.size, [0; 5]) }
@@ -181,10 +184,15 @@ pub data Probing { cells: List<Int> = [], has_steps: Bool = false }
 pub fn Model.step(edit self, design: Design, tick: Int, probing: Probing = Probing {}) -> Expected {
   var expected = Expected {}
   due = @spikes.filter(spike => spike.due == tick)
+  stores = @stores.filter(store => store.tick == tick)
   for cell, place in design.places {
     steps = design.programs[place.layer]
     before = @registers[cell]
     for step in steps { step.decay_once(edit @registers[cell][step.register]) }
+    for store in stores {
+      if store.cell == cell { @registers[cell][store.register] = store.value }
+    }
+
     arrived = due.filter(spike => spike.cell == cell)
     if arrived.is_empty() {
       if probing.cells.has(cell) and @registers[cell] != before {

@@ -4,27 +4,30 @@ part proofs/processor
 
 import ./decay { Decayer }
 import ./inbox { Inbox }
-import ./instruction { Instruction }
+import ./instruction { Instruction, KeptRegister }
 import ./level { Level, Tick }
 import ./network { CellId, Network }
 import ./program { Registers, Step, Trace, are_steps_of }
 import ./semantics { Run, decayed, one_more_tick, run_of, turns_of }
 import ./traffic { Due, Taps, Traffic, are_due, due_adds_up, is_any_due, total_due }
 
-type Cell { registers: Registers = [0; 4], last_run: Tick = 0, layer: u32 }
+// `as_of` is the last tick on which the cell ran or was set. Its registers are as that left them.
+type Cell { registers: Registers = [0; 4], as_of: Tick = 0, layer: u32 }
 
 pub type Processor {
   pub readonly network: read Network,
   cells: List<Cell>,
   traffic: Traffic,
   inbox: Inbox,
+  presets: Map<CellId, Registers> = Map(),  // All the registers of each cell that's being set.
   decayer: Decayer,
   pub readonly now: Tick = 0,
   pub readonly spike_counts: List<Int>,  // How many spikes each layer has fired.
 }
   claim identical(@traffic.network, @network)
   claim @cells.size == @inbox.sums.size
-  claim every cell in @cells { cell.last_run <= @now }
+  claim every cell in @cells { cell.as_of <= @now }
+  claim every id, _ in @presets { id < @cells.size }
 
 spec fn is_in_layer(network: Network, id: Int, index: Int) -> Bool {
   layer = network.layers.get(index) else return false
@@ -36,14 +39,36 @@ spec fn Cell.code(self, network: Network) -> [Instruction] {
   layer.program.code
 }
 
-// What the registers hold by this tick. The stored ones are as the cell's last run left them.
+// What the registers have decayed to by this tick.
 spec fn Cell.registers_at(self, network: Network, tick: Int) -> Registers {
-  decayed(@code(network), @registers, tick - @last_run)
+  decayed(@code(network), @registers, tick - @as_of)
 }
 
 spec fn Cell.run_at(self, network: Network, tick: Int, input: Int) -> Run {
   opaque
   run_of(@code(network), @registers_at(network, tick), input)
+}
+
+// Whether the next step sets any of a cell's registers.
+pub fn Processor.sets(self, id: CellId) -> Bool { @presets.has(id) }
+
+// What a cell's registers hold on the next step, before any program runs.
+pub spec fn Processor.starts_with(self, id: Int) -> Registers {
+  require 0 <= id < @cells.size
+
+  preset_of(@presets, id) else @cells[id].registers_at(@network, @now)
+}
+
+spec fn preset_of(presets: Map<CellId, Registers>, id: Int) -> Registers? {
+  if 0 <= id <= CellId.max_value() and presets.get(CellId(id)) is some(registers) {
+    registers
+  } else {
+    none
+  }
+}
+
+spec fn Cell.with_preset(self, preset: Registers?, now: Tick) -> Cell {
+  if preset is some(registers) { Cell { ..self, registers, as_of: now } } else { self }
 }
 
 // Whether any spike reaches a cell on the next step, from outside or across a connection.
@@ -62,7 +87,7 @@ pub spec fn Processor.input(self, id: Int) -> Int {
 pub spec fn Processor.next_run(self, id: Int) -> Run {
   require 0 <= id < @cells.size
 
-  @cells[id].run_at(@network, @now, @input(id))
+  run_of(@cells[id].code(@network), @starts_with(id), @input(id))
 }
 
 pub spec fn Processor.next_cost(self, id: Int) -> Int {
@@ -75,7 +100,7 @@ pub data Activity { tick: Tick, fired: List<CellId> = [], runs: Int = 0, instruc
 pub fn Activity.exceeds(self, budget: Int) -> Bool { @instructions > budget }
 
 pub fn Processor.new(network: Network) -> Processor {
-  claim result.now == 0 and result.traffic.history.ticks == [[]]
+  claim result.now == 0 and result.traffic.history.ticks == [[]] and result.presets.size == 0
   claim every id, cell in result.cells { cell.registers == [0; 4] and not result.wakes(id) }
 
   // Each cell has the program of the layer that it's in.
@@ -108,37 +133,64 @@ pub fn Processor.stimulate(edit self, cell: CellId, weight: Level) {
   }
 
   claim @cells == old @cells and @now == old @now and identical(@traffic, old @traffic)
+  claim identical(@presets, old @presets)
 
   @inbox.add(cell, weight)
+}
+
+// Gives a register the value that it has in the next `step`, after that tick's decay.
+pub fn Processor.set(edit self, id: CellId, register: KeptRegister, value: Level) {
+  require id < @cells.size
+
+  // It changes just that register, so the order of the calls for different ones can't matter.
+  claim every other in 0..@cells.size {
+    every index in 0..4 {
+      @starts_with(other)[index]
+        == if other == id and index == Int(register) {
+          value
+        } else {
+          (old self).starts_with(other)[index]
+        }
+    }
+  }
+
+  // It isn't a spike, so it makes no cell run, and a cell that's quiet still costs nothing.
+  claim every other in 0..@cells.size {
+    @wakes(other) == (old self).wakes(other) and @input(other) == (old self).input(other)
+  }
+
+  claim @cells == old @cells and @now == old @now and identical(@traffic, old @traffic)
+
+  cell = @cells[id]
+  program = @network.layers[cell.layer].program
+  faded = program.faded(cell.registers, @now - cell.as_of, edit @decayer)
+  edit registers = @presets.get_or_insert(id, faded)
+  registers[Int(register)] = value
 }
 
 pub fn Processor.step(edit self) -> Activity {
   spec start = old self
   claim result.tick == start.now and @now == start.now + 1
 
-  // A cell that any spike reaches runs once, on the sum of them all. No other cell is touched.
+  // A cell that any spike reaches runs once, on the sum of them all. No other cell is touched,
+  // except to store what it was set to.
   claim @cells.size == start.cells.size
   claim every id, cell in start.cells {
     @cells[id]
       == if start.wakes(id) {
-        Cell { ..cell, registers: start.next_run(id).kept(), last_run: start.now }
+        Cell { ..cell, registers: start.next_run(id).kept(), as_of: start.now }
       } else {
-        cell
+        cell.with_preset(preset_of(start.presets, id), start.now)
       }
   }
 
   // It's as if every cell then decayed by one tick, whether or not it ran.
   claim every id, cell in start.cells {
-    held = if start.wakes(id) {
-      start.next_run(id).kept()
-    } else {
-      cell.registers_at(@network, start.now)
-    }
-
+    held = if start.wakes(id) { start.next_run(id).kept() } else { start.starts_with(id) }
     @cells[id].registers_at(@network, @now) == decayed(cell.code(@network), held, 1)
   } by {
     // A quiet cell's spell has grown by a tick, which is the same as decaying it once more.
-    one_more_tick(cell.code(@network), cell.registers, start.now - cell.last_run)
+    one_more_tick(cell.code(@network), cell.registers, start.now - cell.as_of)
   }
 
   // The cells that fire are listed once each.
@@ -150,9 +202,16 @@ pub fn Processor.step(edit self) -> Activity {
   claim @traffic.history.ticks == [result.fired] + start.traffic.history.ticks
   claim every sum in @inbox.sums { sum is none }
 
+  // Nothing is set a second time.
+  claim @presets.size == 0
+
   // The count is of just the instructions that ran, and a quiet cell adds nothing to it.
   claim result.instructions == range_list(0, start.cells.size).sum(id => start.next_cost(id))
   claim result.runs == range_list(0, start.cells.size).count(id => start.wakes(id))
+
+  if not @presets.is_empty() {
+    store_presets(replace(edit @presets, Map()), edit @cells, @now)
+  }
 
   @traffic.advance(edit @inbox)
   prove every id in 0..@cells.size {
@@ -168,6 +227,13 @@ pub fn Processor.step(edit self) -> Activity {
 
   @now += 1
   activity
+}
+
+fn store_presets(presets: Map<CellId, Registers>, edit cells: List<Cell>, now: Tick) {
+  claim cells.size == old cells.size
+  claim every id, cell in old cells { cells[id] == cell.with_preset(preset_of(presets, id), now) }
+
+  for id, registers in presets { cells[id] = Cell { ..cells[id], registers, as_of: now } }
 }
 
 fn Processor.run_awake_cells(edit self) -> Activity {
@@ -214,8 +280,8 @@ fn Processor.run_awake_cells(edit self) -> Activity {
 
     edit cell = @cells[id]
     program = @network.layers[cell.layer].program
-    outcome = program.run(edit cell.registers, input, @now - cell.last_run, edit @decayer)
-    cell.last_run = @now
+    outcome = program.run(edit cell.registers, input, @now - cell.as_of, edit @decayer)
+    cell.as_of = @now
     activity.runs += 1
     activity.instructions += outcome.instructions
     if outcome.fired {
@@ -288,7 +354,7 @@ pub fn Processor.faded(self, id: CellId, tick: Tick, edit decayer: Decayer) -> R
   claim @holds(id, tick, result)
 
   cell = @cells[id]
-  @network.layers[cell.layer].program.faded(cell.registers, tick - cell.last_run, edit decayer)
+  @network.layers[cell.layer].program.faded(cell.registers, tick - cell.as_of, edit decayer)
 }
 
 pub fn Processor.trace(self, id: CellId, input: Int, edit decayer: Decayer) -> Trace {

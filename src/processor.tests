@@ -1,6 +1,7 @@
 import random
 import ./assembler { assemble }
-import ./model { Model, Sent, any_design, any_level }
+import ./instruction { Register }
+import ./model { Model, Sent, Store, any_design, any_level }
 import ./wiring { read_network }
 
 const programs = """
@@ -69,6 +70,29 @@ test "a cell catches up on all of a long quiet spell" {
   expect processor.cells[0].registers == [Level(max(32_767 - spell, 0)), Level(fading), 0, 0]
 }
 
+test "setting a register doesn't run its cell" {
+  network = network_of("layer n 1x1 relay")
+  var processor = Processor(network)
+  processor.set(0, :b, 7)
+  expect processor.step() == Activity { tick: 0 }
+  expect processor.cells[0].registers == [0, 0, 7, 0]
+}
+
+test "a register that's set decays from the next tick, and the others don't miss any" {
+  network = network_of("layer n 1x1 memory")
+  var processor = Processor(network)
+  later = each(0, 1, 40)
+  processor.stimulate(0, 100)
+  for tick in 0..=20 + later {
+    if tick == 20 { processor.set(0, :v, 500) }
+    if tick == 20 + later { processor.stimulate(0, 0) }
+    _ = processor.step()
+  }
+
+  // Below 256, `decay a 1` takes 1 on each tick.
+  expect processor.cells[0].registers == [Level(500 - later), Level(80 - later), 0, 0]
+}
+
 test "spikes are summed before they're clamped, in any order" {
   network = network_of("layer n 1x1 positive")
   weights: List<Level> = [32_767, 32_767, -32_767, -32_766]
@@ -88,13 +112,25 @@ test "agrees with the model over long delays and long quiet spells" (seed: u64) 
   compare_with_model(seed, [2, 130, 255, 256, 257, 300, 513, 700], 1000, 0.002)
 }
 
-// On each tick, each cell has that `chance` of a spike from outside.
+// On each tick, each cell has that `chance` of a spike from outside. In half of the runs, each
+// register has the same chance of being set.
 fn compare_with_model(seed: u64, delays: [Int], ticks: Int, chance: F64) {
   var rng = random.new(seed)
   design = any_design(edit rng, delays)
   network = read_network(design.network_text(), assemble(design.programs_text()))
   var processor = Processor(network), slow = Model(design)
+  has_sets = rng.chance(0.5)
   for tick in 0..ticks {
+    slow.stores.clear()
+    for cell in 0..design.places.size {
+      for register in 0..4 {
+        if not (has_sets and rng.chance(chance)) { continue }
+        value = any_level(edit rng)
+        processor.set(CellId(cell), Register.all[register], Level(value))
+        slow.stores.push(Store { tick, cell, register, value })
+      }
+    }
+
     for cell in 0..design.places.size {
       if not rng.chance(chance) { continue }
       weight = any_level(edit rng)

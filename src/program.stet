@@ -79,8 +79,8 @@ fn decay_of(instruction: Instruction) -> Decay? {
 
 pub data Outcome { fired: Bool, instructions: Int }
 
-// `input` is the sum of the spikes that woke the cell, and `elapsed` is the ticks since it last
-// ran.
+// `input` is the sum of the spikes that woke the cell, and `elapsed` is the ticks of decay that
+// `kept` has missed.
 pub inline fn Program.run(
   self,
   edit kept: Registers,

@@ -12,7 +12,7 @@ spec fn has_run(
 ) -> Bool {
   input = sum else return cell == before and spikes == 0
   run = before.run_at(network, now, input)
-  cell == Cell { ..before, registers: run.kept(), last_run: now } and spikes == Int(run.fired)
+  cell == Cell { ..before, registers: run.kept(), as_of: now } and spikes == Int(run.fired)
 }
 
 // What it will cost to run a cell on the sum that's waiting for it.
