@@ -21,7 +21,8 @@ pub data CellRun {
 
 pub data CellSpike { sender: CellId, sent: Tick, weight: Level }
 
-// Once a quiet tick has changed nothing, nor will any other, so the cell is settled until it runs.
+// Once a tick of decay has changed nothing, nor will any other, so the cell is settled until it
+// runs or is set.
 type Probe { cell: CellId, is_settled: Bool = false }
 
 // Only the ticks `from..until` have entries.
@@ -64,8 +65,8 @@ spec fn Entry.is_true(self, processor: Processor, settings: Settings) -> Bool {
         run.steps.size == 0
       }
     none => not processor.wakes(@cell)
-      and processor.holds(@cell, @tick, @registers)
-      and not processor.holds(@cell, @tick - 1, @registers)
+      and processor.will_hold(@cell, @registers)
+      and not processor.held(@cell, @registers)
   }
 }
 
@@ -106,11 +107,12 @@ pub fn Probes.watch(edit self, processor: Processor, stimulus: Stimulus) {
       @probes[position].is_settled = false
       entry = @run_entry(processor, stimulus, cell, due, input)
       @entries.push(entry)
-    } else if not is_settled {
-      match @quiet_entry(processor, cell) {
-        some(entry) => @entries.push(entry)
-        none => @probes[position].is_settled = true
-      }
+    } else if not is_settled or processor.sets(cell) {
+      quiet = @quiet_entry(processor, cell)
+
+      // A `set` may have put back just what decay took, and then the next tick takes it again.
+      @probes[position].is_settled = quiet is none and not processor.sets(cell)
+      if quiet is some(entry) { @entries.push(entry) }
     }
   }
 }
@@ -121,11 +123,9 @@ fn Probes.quiet_entry(edit self, processor: Processor, cell: CellId) -> Entry? {
   proved require not processor.wakes(cell)
   claim if result is some(entry) { entry.is_true(processor, @settings) }
 
-  tick = processor.now
-  if tick == 0 { return none }
-  registers = processor.faded(cell, tick, edit @decayer)
-  if registers == processor.faded(cell, tick - 1, edit @decayer) { return none }
-  Entry { cell, tick, registers, run: none }
+  registers = processor.next_registers(cell, edit @decayer)
+  if registers == processor.last_registers(cell, edit @decayer) { return none }
+  Entry { cell, tick: processor.now, registers, run: none }
 }
 
 fn Probes.run_entry(

@@ -32,6 +32,38 @@ test "a cell has entries when it runs, and for as long as it then decays" {
     ]
 }
 
+// The tick and `v` of each entry, for a quiet cell whose `v` is set to these values on these ticks.
+fn entries_when_set(values: [(Int, Level)], from: Int = 0) -> List<(Int, Int)> {
+  network = read_network("layer n 1x1 hold", assemble(programs))
+  stimulus = read_stimulus("ticks 12", network)
+  var processor = Processor(network), probes = Probes(network, [0], Settings { from })
+  for tick in 0..stimulus.ticks {
+    for (on, value) in values {
+      if on == tick { processor.set(0, :v, value) }
+    }
+
+    probes.watch(processor, stimulus)
+    _ = processor.step()
+  }
+
+  probes.take_entries().map(entry => (Int(entry.tick), Int(entry.registers[0])))
+}
+
+test "a cell that's set has entries, on tick 0 or after it has settled" {
+  expect entries_when_set([(0, 50), (8, -9)]) == [(0, 50), (1, 10), (2, 0), (8, -9), (9, 0)]
+}
+
+test "a set that changes nothing has no entry" { expect entries_when_set([(0, 0), (5, 0)]) == [] }
+
+test "a set that puts back what decay took has no entry, and the decay after it does" {
+  expect entries_when_set([(2, 50), (3, 50)]) == [(2, 50), (4, 10), (5, 0)]
+}
+
+test "a set on a window's first tick is compared with the tick before" {
+  expect entries_when_set([(1, 90), (3, 50)], from: 3) == [(4, 10), (5, 0)]
+  expect entries_when_set([(1, 90), (3, 10)], from: 3) == [(3, 10), (4, 0)]
+}
+
 test "cells keep the order in which they were first named" {
   entries = entries_of("layer n 3x1 relay", "ticks 2\nbox n 3x1", [2, 0, 2, 1, 0])
   expect entries.map(entry => entry.cell) == [2, 0, 1, 2, 0, 1]

@@ -299,9 +299,14 @@ pub spec fn Processor.is_due(self, due: [Int], id: Int) -> Bool {
   are_due(due, @network, @traffic.history, id)
 }
 
-// What a cell's registers would hold by a tick if it stayed quiet.
-pub spec fn Processor.holds(self, id: Int, tick: Int, registers: Registers) -> Bool {
-  0 <= id < @cells.size and registers == @cells[id].registers_at(@network, tick)
+// What the last step left in a cell's registers. Before the first, they're as they were made.
+pub spec fn Processor.held(self, id: Int, registers: Registers) -> Bool {
+  0 <= id < @cells.size and registers == @cells[id].registers_at(@network, @now - 1)
+}
+
+// What the next step leaves in them if the cell stays quiet.
+pub spec fn Processor.will_hold(self, id: Int, registers: Registers) -> Bool {
+  0 <= id < @cells.size and registers == @starts_with(id)
 }
 
 // The next step runs this cell with that result, and on that exact sum.
@@ -316,17 +321,17 @@ pub spec fn Processor.will_run(self, id: Int, input: Int, kept: Registers, fired
 pub spec fn Processor.will_take(self, id: Int, steps: [Step]) -> Bool {
   if not @wakes(id) { return false }
   code = @cells[id].code(@network)
-  turns = turns_of(code, @cells[id].registers_at(@network, @now), @input(id))
+  turns = turns_of(code, @starts_with(id), @input(id))
   are_steps_of(steps, code, turns) and steps.size == @next_cost(id)
 }
 
-// Whether no spike at all will arrive.
+// Whether no spike at all will arrive, and no register will be set.
 pub fn Processor.is_idle(self) -> Bool {
   claim if result {
-    every id: CellId { not @wakes(id) }
+    every id: CellId { not @wakes(id) and not @sets(id) }
   }
 
-  @inbox.awake.is_empty() and @traffic.is_idle()
+  @inbox.awake.is_empty() and @traffic.is_idle() and @presets.is_empty()
 }
 
 pub fn Processor.due_at(self, taps: Taps) -> Due {
@@ -349,9 +354,21 @@ pub fn Processor.input_of(self, id: CellId, due: [Int]) -> Int? {
   (@inbox.sums[id] else 0) + due.sum(index => Int(@network.connections[index].weight))
 }
 
-// What a cell's registers have decayed to by a tick, which can't be before its last run.
-pub fn Processor.faded(self, id: CellId, tick: Tick, edit decayer: Decayer) -> Registers {
-  claim @holds(id, tick, result)
+pub fn Processor.last_registers(self, id: CellId, edit decayer: Decayer) -> Registers {
+  claim @held(id, result)
+
+  if @now == 0 { @cells[id].registers } else { @faded(id, @now - 1, edit decayer) }
+}
+
+pub fn Processor.next_registers(self, id: CellId, edit decayer: Decayer) -> Registers {
+  claim @will_hold(id, result)
+
+  @presets.get(id) else @faded(id, @now, edit decayer)
+}
+
+// What a cell's registers have decayed to by a tick, which can't be before it last ran or was set.
+fn Processor.faded(self, id: CellId, tick: Tick, edit decayer: Decayer) -> Registers {
+  claim result == @cells[id].registers_at(@network, tick)
 
   cell = @cells[id]
   @network.layers[cell.layer].program.faded(cell.registers, tick - cell.as_of, edit decayer)
@@ -361,5 +378,5 @@ pub fn Processor.trace(self, id: CellId, input: Int, edit decayer: Decayer) -> T
   proved require @wakes(id) and input == @input(id)
   claim @will_run(id, input, result.kept, result.fired) and @will_take(id, result.steps)
 
-  @network.layers[@cells[id].layer].program.trace(@faded(id, @now, edit decayer), input)
+  @network.layers[@cells[id].layer].program.trace(@next_registers(id, edit decayer), input)
 }
