@@ -1,6 +1,6 @@
 // Turns the text of a programs file into bytes, and loads those.
 import codec
-import ./instruction { Instruction, Op, Operand, Register, decode, instruction_bytes }
+import ./instruction { Instruction, Op, Operand, decode, instruction_bytes, register_named }
 import ./level { Level, max_level, min_level }
 import ./program { Flaw, Program, load, max_instructions }
 import ./source { Line, Mistake, each_line }
@@ -86,10 +86,6 @@ fn read_statement(line: Line, name: Str, arguments: [Str]) -> Statement {
   if op.form.has_label { statement.label = arguments[arguments.size - 1] }
   if not statement.instruction.is_valid() { fail misused }
   statement
-}
-
-fn register_named(word: Str) -> Register? {
-  Register.all.first_where(register => register.word == word)
 }
 
 fn read_operand(line: Line, word: Str) -> Operand {

@@ -68,6 +68,10 @@ pub table Register | word: Str {
   input            | "in"
 }
 
+pub fn register_named(word: Str) -> Register? {
+  Register.all.first_where(register => register.word == word)
+}
+
 pub type KeptRegister = Register where it != :input
 
 pub type Operand = number(Level) | register(Register)

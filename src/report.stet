@@ -101,6 +101,10 @@ fn run_page(
       network.layers,
       (cell, weight) => processor.stimulate(cell, weight),
     )
+    while stimulus.next_preset(processor.now) is some(preset) {
+      processor.set(preset.cell, preset.register, preset.value)
+    }
+
     if edit probes is some(watching) { watching.watch(processor, stimulus) }
     page.push(processor.step())
   }

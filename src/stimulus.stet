@@ -1,4 +1,7 @@
 // Shapes that move over the layers. On each tick, a shape sends one spike to each cell it covers.
+// A stimulus can also set a cell's register.
+import ./cell_name { read_cell_name }
+import ./instruction { KeptRegister, register_named }
 import ./level { Level, Tick, max_level, min_level }
 import ./network { CellId, Layer, Network, max_cells }
 import ./source { Line, Mistake, each_line }
@@ -27,13 +30,23 @@ type Shape {
 // stimulus would get slower with each shape that had gone by.
 type Visit { shape: Shape, arrives: Int, leaves: Int }
 
-// `waiting` has the shapes that haven't arrived yet, with the next one last.
-pub type Stimulus { pub readonly ticks: Tick, waiting: List<Visit>, showing: List<Visit> = [] }
+// A `set` line.
+pub data Preset { tick: Tick, cell: CellId, register: KeptRegister, value: Level }
+
+// `waiting` has the shapes that haven't arrived yet, and `presets` has those that are still to
+// come. Each has the next one last.
+pub type Stimulus {
+  pub readonly ticks: Tick,
+  waiting: List<Visit>,
+  showing: List<Visit> = [],
+  presets: List<Preset>,
+}
 
 pub fn read_stimulus(text: Str, network: Network) -> Stimulus fails Mistake {
   claim never panics
 
-  var visits = List<Visit>()
+  var visits = List<Visit>(), presets = List<Preset>()
+  var already_set = Set<(Tick, CellId, KeptRegister)>()
   var ticks: Tick? = none
   each_line(text, line => match line.words {
     ["ticks", count] => {
@@ -49,6 +62,14 @@ pub fn read_stimulus(text: Str, network: Network) -> Stimulus fails Mistake {
         read_shape(line, :disc(line.integer(diameter, "a diameter", 1, max_cells)), network)
       )
     }
+    ["set", ..] => {
+      preset = read_preset(line, network)
+      if not already_set.add((preset.tick, preset.cell, preset.register)) {
+        fail line.mistake("this register of this cell was already set on tick {preset.tick}")
+      }
+
+      presets.push(preset)
+    }
     else =>
       fail line.mistake("expected 'ticks N', 'box LAYER WIDTHxHEIGHT' or 'disc LAYER DIAMETER'")
   })
@@ -56,7 +77,34 @@ pub fn read_stimulus(text: Str, network: Network) -> Stimulus fails Mistake {
   length = ticks else fail Mistake { line: 1, message: "a line such as 'ticks 40' is needed" }
   visits.sort_by_int(visit => visit.arrives)
   visits.reverse()
-  Stimulus { ticks: length, waiting: visits }
+  presets.sort_by_int(preset => -Int(preset.tick))
+  Stimulus { ticks: length, waiting: visits, presets }
+}
+
+fn read_preset(line: Line, network: Network) -> Preset {
+  (cell, register, value, tick) = match line.words {
+    [_, cell, register, value] => (cell, register, value, "0")
+    [_, cell, register, value, "on", tick] => (cell, register, value, tick)
+    else => fail line.mistake("expected 'set CELL REGISTER VALUE', and then 'on TICK' or nothing")
+  }
+
+  Preset {
+    cell: read_cell(line, cell, network),
+    register: read_register(line, register),
+    value: Level(line.integer(value, "a value", min_level, max_level)),
+    tick: read_tick(line, tick, "a tick", 0),
+  }
+}
+
+fn read_cell(line: Line, word: Str, network: Network) -> CellId {
+  name =
+    read_cell_name(word) else fail line.mistake("expected a cell such as eye[3,0], not '{word}'")
+  name.find(network) catch missing { fail line.mistake("'{word}': {missing.reason}") }
+}
+
+fn read_register(line: Line, word: Str) -> KeptRegister {
+  if register_named(word) is some(register) and register != :input { return register }
+  fail line.mistake("the registers that can be set are v, a, b and c, not '{word}'")
 }
 
 fn read_shape(line: Line, outline: Outline, network: Network) -> Visit {
@@ -133,6 +181,12 @@ pub fn Stimulus.play(edit self, tick: Tick, layers: [Layer], send: fn(CellId, Le
 
   @showing.retain(visit => tick < visit.leaves)
   for visit in @showing { visit.shape.cover(tick, layers[visit.shape.layer], send) }
+}
+
+// Removes and returns one of the presets for this tick, if any is left. The ticks have to come in
+// order.
+pub fn Stimulus.next_preset(edit self, tick: Tick) -> Preset? {
+  if @presets.last() is some(next) and next.tick <= tick { @presets.pop() } else { none }
 }
 
 // A spike from the shape that's on this line of the file.

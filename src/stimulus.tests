@@ -147,6 +147,28 @@ test "a cell's touches are the spikes that it was sent" (x: Track, y: Track, per
   }
 }
 
+// The presets of the first four ticks, each as its tick, cell, register and value.
+fn presets_of(text: Str) -> List<Text> {
+  var stimulus = read_stimulus("ticks 4\n{text}", eye("3x2")), seen = List<Text>()
+  for tick in 0..stimulus.ticks {
+    while stimulus.next_preset(tick) is some(preset) {
+      seen.push("{tick} {preset.cell} {preset.register.word} {preset.value}")
+    }
+  }
+
+  seen.sorted()
+}
+
+test presets_of {
+  "set eye[2,1] v -32768"                            => ["0 5 v -32768"]
+  "set eye[01,+0] c 32767 on 3"                      => ["3 1 c 32767"]
+  "set eye[0,0] a 1 on 4"                            => []
+  "set eye[0,0] a 1 on 2\nset eye[0,0] a 2 on 1"     => ["1 0 a 2", "2 0 a 1"]
+  "set eye[0,0] a 1\nset eye[0,0] b 1"               => ["0 0 a 1", "0 0 b 1"]
+  "set eye[1,0] a 1\nset eye[0,1] a 1"               => ["0 1 a 1", "0 3 a 1"]
+  "set eye[0,0] v 1 on 4294967295\nset eye[0,0] v 2" => ["0 0 v 2"]
+}
+
 fn mistake_in(text: Str) -> Text {
   _ = read_stimulus(text, eye("1x1")) catch mistake { return "{mistake.line}: {mistake.message}" }
   "none"
@@ -163,4 +185,48 @@ test mistake_in {
   "disc eye 1 speed 2"        => "1: expected at, move, every, from, until or weight, not 'speed'"
   "disc eye 1 every 0"        => "1: a number of ticks is a whole number from 1 to 4294967295, not '0'"
   "disc eye 1 from 3 until 3" => "1: 'until' has to be later than 'from'"
+}
+
+test "a set line with a missing or extra word" {
+  rest = each(
+    "",
+    "eye[0,0] v",
+    "eye[0,0] v 1 on",
+    "eye[0,0] v 1 2",
+    "eye[0,0] v 1 at 2",
+    "eye[0,0] v 1 on 2 3",
+    "eye[0, 0] v 1",
+  )
+  expect mistake_in("ticks 1\nset {rest}")
+    == "2: expected 'set CELL REGISTER VALUE', and then 'on TICK' or nothing"
+}
+
+test "a set line with a wrong word" {
+  (rest, message) = each(
+    ("ear[0,0] v 1", "'ear[0,0]': there's no layer named 'ear'"),
+    ("eye[x,y] v 1", "expected a cell such as eye[3,0], not 'eye[x,y]'"),
+    ("eye[0,1] v 1", "'eye[0,1]': it's outside its layer, which is 1x1"),
+    ("eye[-1,0] v 1", "'eye[-1,0]': it's outside its layer, which is 1x1"),
+    ("eye[0,0] in 1", "the registers that can be set are v, a, b and c, not 'in'"),
+    ("eye[0,0] V 1", "the registers that can be set are v, a, b and c, not 'V'"),
+    ("eye[0,0] v a", "a value is a whole number from -32768 to 32767, not 'a'"),
+    ("eye[0,0] v -32769", "a value is a whole number from -32768 to 32767, not '-32769'"),
+    ("eye[0,0] v 1 on -1", "a tick is a whole number from 0 to 4294967295, not '-1'"),
+    (
+      "eye[0,0] v 1 on 4294967296",
+      "a tick is a whole number from 0 to 4294967295, not '4294967296'",
+    ),
+  )
+  expect mistake_in("ticks 1\nset {rest}") == "2: {message}"
+}
+
+test "the first line that sets a register again is reported, even after the run's end" {
+  lines = [
+    "set eye[0,0] v 1 on 9",
+    "set eye[0,0] v 1",
+    "set eye[0,0] v 1 on 09",
+    "set eye[0,0] v 2",
+  ]
+  expect mistake_in("ticks 1\n{lines.join("\n")}\noops")
+    == "4: this register of this cell was already set on tick 9"
 }
