@@ -1081,3 +1081,22 @@ test "a mistake in a set line is reported at its line" with scenarios {
     expect outcome.stderr.starts_with("neuron: scene:{line}: ")
   })
 }
+
+test "set lines agree with the slow model, in any order, with probes or without" (seed: u64)
+    with scenarios {
+  set_time_limit(120s)
+  var rng = random.new(seed)
+  plain = any_experiment(edit rng)
+  experiment = plain.with_any_probes(edit rng).with_any_sets(edit rng)
+  with_tool(() => {
+    write_file("cells", plain.design.programs_text())
+    write_file("net", plain.design.network_text())
+    write_file("sets", experiment.stimulus_text())
+    write_file("shuffled", experiment.with_sets_shuffled(edit rng).stimulus_text())
+    outcome = run_command("run cells net sets {experiment.options()}")
+    expect outcome == CommandResult { stdout: experiment.output("raster") }
+    expect run_command("run cells net shuffled {experiment.options()}") == outcome
+    expect run_command("run cells net sets {plain.options()}").stdout
+      == without_entries(outcome.stdout)
+  })
+}

@@ -278,6 +278,11 @@ fn execute(steps: [Step], edit registers: [Int; 5]) -> List<Executed> {
 
 pub fn Place.name(self) -> Text { "n{@layer}[{@x},{@y}]" }
 
+pub fn Store.source_text(self, design: Design) -> Text {
+  when = if @tick == 0 { "" } else { " on {@tick}" }
+  "set {design.places[@cell].name()} {register_names[@register]} {@value}{when}\n"
+}
+
 fn heading(place: Place, tick: Int, state: Str, registers: [Int; 5]) -> Text {
   values = List.filled_by(4, register => "{register_names[register]} {registers[register]}")
   "probe {place.name()} tick {tick} {state}: {values.join(" ")}"

@@ -1,7 +1,7 @@
 // A slow and obvious `neuron run`, for random experiments. It plays shapes to the slow processor,
 // and writes each mark of a chart at its own column. It calls none of the emulator's code.
 import random { Rng }
-import ./model { Design, Expected, Model, Place, Probing, Sent, any_design, any_level }
+import ./model { Design, Expected, Model, Place, Probing, Sent, Store, any_design, any_level }
 
 type Bar {
   corner: Place,
@@ -17,6 +17,7 @@ type Bar {
 pub type Experiment {
   pub design: Design,
   bars: List<Bar>,
+  stores: List<Store> = [],
   ticks: Int,
   budget: Int,
   shown: List<Int>,
@@ -53,6 +54,36 @@ pub fn Experiment.with_any_probes(self, edit rng: Rng) -> Experiment {
   }
 }
 
+// Each burst sets a register on a few ticks in a row, often to a value that it already has. Most
+// are for probed cells, and some come after the run's end.
+pub fn Experiment.with_any_sets(self, edit rng: Rng) -> Experiment {
+  var stores = List<Store>(), taken = Set<(Int, Int, Int)>()
+  for _ in 0..1 + rng.below(20) {
+    cell = if rng.chance(0.7) and rng.choice(@probing.cells) is some(probed) {
+      probed
+    } else {
+      rng.below(@design.places.size)
+    }
+
+    first = if rng.chance(0.2) { @probe_from else 0 } else { rng.below(@ticks + 2) }
+    (register, value) = (rng.below(4), any_level(edit rng))
+    for tick in first..=first + rng.below(3) {
+      if taken.add((tick, cell, register)) { stores.push(Store { tick, cell, register, value }) }
+    }
+  }
+
+  Experiment { ..self, stores }.with_sets_shuffled(edit rng)
+}
+
+pub fn Experiment.with_sets_shuffled(self, edit rng: Rng) -> Experiment {
+  var stores = @stores
+  rng.shuffle(edit stores)
+  Experiment { ..self, stores }
+}
+
+// This many `set` lines are at the top of the file, and the rest are at the bottom.
+fn Experiment.sets_above(self) -> Int { @stores.size / 2 }
+
 fn any_bar(edit rng: Rng, layers: Int, ticks: Int) -> Bar {
   from = rng.below(ticks)
   Bar {
@@ -67,14 +98,15 @@ fn any_bar(edit rng: Rng, layers: Int, ticks: Int) -> Bar {
 }
 
 pub fn Experiment.stimulus_text(self) -> Text {
-  var text = "ticks {@ticks}\n"
+  sets = @stores.map(store => store.source_text(@design))
+  var text = "{sets[..@sets_above()].join("")}ticks {@ticks}\n"
   for bar in @bars {
     text.add("box n{bar.corner.layer} {bar.size.0}x{bar.size.1} at {bar.corner.x},{bar.corner.y}")
     text.add(" move {bar.move.0},{bar.move.1} every {bar.period}")
     text.add(" from {bar.from} until {bar.until} weight {bar.weight}\n")
   }
 
-  text
+  text + sets[@sets_above()..].join("")
 }
 
 pub fn Experiment.options(self) -> Text {
@@ -96,6 +128,7 @@ fn Bar.covers(self, place: Place, tick: Int) -> Bool {
 
 fn Experiment.play(self) -> List<Expected> {
   var slow = Model(@design), ticks = List<Expected>()
+  slow.stores = @stores
   for tick in 0..@ticks {
     for cell, place in @design.places {
       for index, bar in @bars {
@@ -104,7 +137,7 @@ fn Experiment.play(self) -> List<Expected> {
             due: tick,
             cell,
             weight: bar.weight,
-            origin: :stimulus(index + 2),
+            origin: :stimulus(@sets_above() + index + 2),
           })
         }
       }
