@@ -2,6 +2,7 @@
 // reach.
 part proofs/processor
 
+import hint
 import ./decay { Decayer }
 import ./inbox { Inbox }
 import ./instruction { Instruction, KeptRegister }
@@ -50,7 +51,10 @@ spec fn Cell.run_at(self, network: Network, tick: Int, input: Int) -> Run {
 }
 
 // Whether the next step sets any of a cell's registers.
-pub fn Processor.sets(self, id: CellId) -> Bool { @presets.has(id) }
+pub fn Processor.sets(self, id: CellId) -> Bool {
+  // Probes ask this on every tick, and even an empty Map is slow to search.
+  not @presets.is_empty() and @presets.has(id)
+}
 
 // What a cell's registers hold on the next step, before any program runs.
 pub spec fn Processor.starts_with(self, id: Int) -> Registers {
@@ -209,9 +213,7 @@ pub fn Processor.step(edit self) -> Activity {
   claim result.instructions == range_list(0, start.cells.size).sum(id => start.next_cost(id))
   claim result.runs == range_list(0, start.cells.size).count(id => start.wakes(id))
 
-  if not @presets.is_empty() {
-    store_presets(replace(edit @presets, Map()), edit @cells, @now)
-  }
+  if not @presets.is_empty() { @store_presets() }
 
   @traffic.advance(edit @inbox)
   prove every id in 0..@cells.size {
@@ -229,11 +231,16 @@ pub fn Processor.step(edit self) -> Activity {
   activity
 }
 
-fn store_presets(presets: Map<CellId, Registers>, edit cells: List<Cell>, now: Tick) {
-  claim cells.size == old cells.size
-  claim every id, cell in old cells { cells[id] == cell.with_preset(preset_of(presets, id), now) }
+fn Processor.store_presets(edit self) {
+  claim @presets.size == 0 and @cells.size == old @cells.size
+  claim every id, cell in old @cells {
+    @cells[id] == cell.with_preset(preset_of(old @presets, id), @now)
+  }
 
-  for id, registers in presets { cells[id] = Cell { ..cells[id], registers, as_of: now } }
+  // Inside `step`, this would slow the ticks that set nothing.
+  hint.no_inline()
+  for id, registers in @presets { @cells[id] = Cell { ..@cells[id], registers, as_of: @now } }
+  @presets = Map()
 }
 
 fn Processor.run_awake_cells(edit self) -> Activity {

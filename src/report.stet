@@ -1,5 +1,6 @@
 // Plays a stimulus to a network, and writes what happens. It works a page of ticks at a time, so a
 // long run takes no more memory than a short one.
+import hint
 import ./chart { Chart }
 import ./network { Network }
 import ./probe { Probes }
@@ -101,15 +102,20 @@ fn run_page(
       network.layers,
       (cell, weight) => processor.stimulate(cell, weight),
     )
-    while stimulus.next_preset(processor.now) is some(preset) {
-      processor.set(preset.cell, preset.register, preset.value)
-    }
-
+    if stimulus.has_preset(processor.now) { set_registers(edit processor, edit stimulus) }
     if edit probes is some(watching) { watching.watch(processor, stimulus) }
     page.push(processor.step())
   }
 
   page
+}
+
+fn set_registers(edit processor: Processor, edit stimulus: Stimulus) {
+  // Inside `run_page`, this would slow the ticks that set nothing.
+  hint.no_inline()
+  while stimulus.next_preset(processor.now) is some(preset) {
+    processor.set(preset.cell, preset.register, preset.value)
+  }
 }
 
 spec fn are_on(probes: Probes?, network: Network) -> Bool {

@@ -183,10 +183,14 @@ pub fn Stimulus.play(edit self, tick: Tick, layers: [Layer], send: fn(CellId, Le
   for visit in @showing { visit.shape.cover(tick, layers[visit.shape.layer], send) }
 }
 
+pub fn Stimulus.has_preset(self, tick: Tick) -> Bool {
+  @presets.last() is some(next) and next.tick <= tick
+}
+
 // Removes and returns one of the presets for this tick, if any is left. The ticks have to come in
 // order.
 pub fn Stimulus.next_preset(edit self, tick: Tick) -> Preset? {
-  if @presets.last() is some(next) and next.tick <= tick { @presets.pop() } else { none }
+  if @has_preset(tick) { @presets.pop() } else { none }
 }
 
 // A spike from the shape that's on this line of the file.
