@@ -58,3 +58,15 @@ seq 200000 | awk '{ print "box eye 1x1 at 0," $1 % 32 " move 1,0 from " $1 * 10 
 echo 'ticks 2000032' >> stimulus
 run
 expect_line 'eye: 6,400,000 spikes'
+
+# A million cells get their own thresholds on one tick. Then one is set on each of a million ticks,
+# from the last to the first.
+printf 'program picky\nleak v 1\nbelow in b done\nfire\ndone:\nend\n' > cells
+echo 'layer eye 1024x1024 picky' > net
+awk 'BEGIN {
+  print "ticks 1000002\nbox eye 1024x1024 until 1\nbox eye 1x1 from 1"
+  for (y = 0; y < 1024; y++) for (x = 0; x < 1024; x++) print "set eye[" x "," y "] b " 100 + x % 2
+  for (tick = 1000001; tick > 1; tick--) print "set eye[0,0] b " 100 + tick % 2 " on " tick
+}' > stimulus
+run
+expect_line 'eye: 1,024,289 spikes'  # Half of the cells, tick 1, and half of the later ticks.
