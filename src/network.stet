@@ -16,7 +16,7 @@ pub type Delay = u16 where it >= 1
 
 // A grid of cells that run the same program.
 pub data Layer { name: Text, first: CellId, width: Int, height: Int, program: Program }
-  where 1 <= width <= max_cells and 1 <= height <= max_cells
+  where 1 <= width <= max_cells and 1 <= height <= max_cells and first + width * height <= max_cells
 
 pub fn Layer.size(self) -> Size { @width * @height }
 

@@ -94,6 +94,14 @@ pub fn Probes.watch(edit self, processor: Processor, stimulus: Stimulus) {
     }
   }
 
+  // Nor is a tick on which a cell is set, if its registers then differ from the tick before.
+  claim every probe in old @probes {
+    if @settings.includes(processor.now) and processor.sets(probe.cell) {
+      processor.will_stay(probe.cell)
+        or any entry in @entries[earlier..] { entry.cell == probe.cell }
+    }
+  }
+
   if not @settings.includes(processor.now) { return }
 
   // An empty tick is so quick that looking each cell up would double its time.
@@ -121,7 +129,8 @@ pub fn Probes.take_entries(edit self) -> List<Entry> { replace(edit @entries, []
 
 fn Probes.quiet_entry(edit self, processor: Processor, cell: CellId) -> Entry? {
   proved require not processor.wakes(cell)
-  claim if result is some(entry) { entry.is_true(processor, @settings) }
+  claim if result is some(entry) { entry.cell == cell and entry.is_true(processor, @settings) }
+  claim (result is none) == processor.will_stay(cell)
 
   registers = processor.next_registers(cell, edit @decayer)
   if registers == processor.last_registers(cell, edit @decayer) { return none }

@@ -90,8 +90,9 @@ pub spec fn Processor.input(self, id: Int) -> Int {
 
 pub spec fn Processor.next_run(self, id: Int) -> Run {
   require 0 <= id < @cells.size
+  claim result == run_of(@cells[id].code(@network), @starts_with(id), @input(id))
 
-  run_of(@cells[id].code(@network), @starts_with(id), @input(id))
+  @cells[id].with_preset(preset_of(@presets, id), @now).run_at(@network, @now, @input(id))
 }
 
 pub spec fn Processor.next_cost(self, id: Int) -> Int {
@@ -314,6 +315,11 @@ pub spec fn Processor.held(self, id: Int, registers: Registers) -> Bool {
 // What the next step leaves in them if the cell stays quiet.
 pub spec fn Processor.will_hold(self, id: Int, registers: Registers) -> Bool {
   0 <= id < @cells.size and registers == @starts_with(id)
+}
+
+// Those two are the same.
+pub spec fn Processor.will_stay(self, id: Int) -> Bool {
+  0 <= id < @cells.size and @held(id, @starts_with(id))
 }
 
 // The next step runs this cell with that result, and on that exact sum.

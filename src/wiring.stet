@@ -35,14 +35,14 @@ fn Plan.add_layer(edit self, line: Line, name: Str, size: Str, program: Program)
   line.check_name(name)
   if @layer_by_name.has(name) { fail line.mistake("there's already a layer named '{name}'") }
   (width, height) = line.pair(size, 'x', "a size", 1, max_cells)
-  layer = Layer { name, first: CellId(@cells), width, height, program }
-  @cells += layer.size()
+  first = CellId(@cells)
+  @cells += width * height
   if @cells > max_cells {
     fail line.mistake("the processor has only {max_cells} cells")
   }
 
   @layer_by_name[name] = @layers.size
-  @layers.push(layer)
+  @layers.push(Layer { name, first, width, height, program })
 }
 
 fn Plan.add_row(edit self, line: Line, from: Str, to: Str, weight: Str, delay: Str) {
