@@ -90,7 +90,7 @@ its chart and before its overload lines. Probes don't depend on `--show`, and ne
 
 | Line | Meaning |
 |-|-|
-| `probe CELL tick T STATE: …` | The cell `fired`, `ran` without firing, or was `quiet`, and these are its registers at the tick's end. A quiet tick has no other lines, and is only shown if a decay or a leak changed a register |
+| `probe CELL tick T STATE: …` | The cell `fired`, `ran` without firing, or was `quiet`, and these are its registers at the tick's end. A quiet tick has no other lines, and is only shown if its registers differ from the tick before, through a decay, a leak or a `set` line. Before tick 0, they're all 0 |
 | `30 from stimulus line 4` | A spike from a shape. These come first, by line |
 | `60 from eye[0,0] on tick 3` | A spike from a cell, which may have fired before `--probe-from`. These go by the sender's layer, y and x, then by that tick, and then by weight |
 | `in 90` | The sum that the program got |
@@ -184,18 +184,40 @@ After the layer and the size, these settings can come in any order:
 | `from T`, `until T` | The tick on which it appears, and the first on which it's gone | The whole run |
 | `weight W` | The weight of its spikes | 100 |
 
+A `set` line gives one cell its own threshold, or charges it just before a spike comes.
+
+```
+set edge[3,0] b 150
+set sum[0,0] v 80 on 12
+```
+
+It has a cell, written as for `--probe`, one of the registers `v`, `a`, `b` and `c`, and a value from
+-32768 to 32767. After `on` comes a tick from 0 to 4294967295, which is 0 by default. If the run ends
+first, the line does nothing.
+
+On that tick the register is exactly that value, so a program that runs then reads it, and any `decay`
+or `leak` starts on it from the next tick. The line only stores the number. It isn't a spike, so it
+doesn't make the cell run or cost any instructions, and it leaves the other registers alone.
+
+These lines can come anywhere in the file, in any order. It's a mistake to set the same register of the
+same cell twice on one tick, even to the same value or after the run's end.
+
 ## What's proved and what's tested
 
 Proved, for every program, network and tick. Unless a line rules out a crash, it's about the runs
 that don't crash.
 - **Order doesn't matter.** On each tick, each cell that any spike reaches runs its layer's program
   once, on the exact sum of them all, from the stimulus and the connections alike. No other cell is
-  changed or counted.
+  counted, or changed unless it's set.
 - The ticks when a shape is over its layer, and the `x` and `y` that it covers on each, are worked out
   exactly, however far it has moved. Sending those cells their spikes, once each, on time and with
   the shape's weight, is only tested.
 - **A quiet cell decays just as if it had been visited on every tick,** however long the spell, and
   each register by its own `decay` or `leak`. Decay never strengthens a value or takes it past zero.
+- **Setting a register only stores the number.** On that tick it's exactly that value, and a program that
+  runs reads it. Every other register is as it would have been, so the order of setting different ones
+  doesn't matter, and no cell is made to run or charged for it. Reading the `set` lines, refusing a
+  repeat, and passing each to the processor on its tick are only tested.
 - **A spike crosses each of its cell's connections once, after exactly that connection's delay,** and
   nothing else crosses one. Each cell has all the connections that the table's rows give it, and no
   others, and a row covers just the `x` and `y` that put both ends inside their layers. Reading the
@@ -219,9 +241,10 @@ that don't crash.
 - **A probe's entry is true.** Its registers, whether it ran or fired, and its sum are the processor's
   for that tick. Its steps are just the instructions that ran and were counted, each with its exact
   result. Its spikes from cells are just those that arrived, each with its sender, tick and weight. A
-  quiet entry's registers have just changed, and are what decaying on every tick gives.
-- When the probes look at a tick inside their window, each probed cell that runs gets an entry. They can
-  only read the processor and the stimulus, and the claims above hold with probes or without.
+  quiet entry's registers have just changed, and are what setting them and decaying on every tick give.
+- When the probes look at a tick inside their window, each probed cell that runs gets an entry. So does
+  each that's set, if its registers then differ from the tick before. The probes can only read the
+  processor and the stimulus, and the claims above hold with probes or without.
 
 No proof covers running out of memory. Outside the parts that can't crash, an index or a sum that
 isn't proved to be in range is checked at run time, so a slip there would stop the command.
@@ -235,6 +258,9 @@ Only tested:
   probes look at every tick, that no tick of decay is left out and no entry repeated, and the entries'
   order, wording and place on the page. Random probes are compared with the slow model, and the output
   without their entries is compared with that of a run that has none.
+- Whole runs with `set` lines. Random ones are compared with the slow model, and with the same lines
+  in another order. Setting all four registers of four million cells, from a file of 540 MB, took 10 s
+  and 1.7 GB. A run with no `set` line only pays for two checks on each tick.
 - That a run which is killed or stopped by Ctrl-C has delivered each finished page that has an
   overload, and that no other page costs a flush.
 - That a valid file is accepted and a mistake is reported at its line, and that no network file
