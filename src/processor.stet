@@ -2,7 +2,6 @@
 // reach.
 part proofs/processor
 
-import hint
 import ./decay { Decayer }
 import ./inbox { Inbox }
 import ./instruction { Instruction, KeptRegister }
@@ -238,8 +237,6 @@ fn Processor.store_presets(edit self) {
     @cells[id] == cell.with_preset(preset_of(old @presets, id), @now)
   }
 
-  // Inside `step`, this would slow the ticks that set nothing.
-  hint.no_inline()
   for id, registers in @presets { @cells[id] = Cell { ..@cells[id], registers, as_of: @now } }
   @presets = Map()
 }

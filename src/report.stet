@@ -1,6 +1,5 @@
 // Plays a stimulus to a network, and writes what happens. It works a page of ticks at a time, so a
 // long run takes no more memory than a short one.
-import hint
 import ./chart { Chart }
 import ./network { Network }
 import ./probe { Probes }
@@ -111,8 +110,6 @@ fn run_page(
 }
 
 fn set_registers(edit processor: Processor, edit stimulus: Stimulus) {
-  // Inside `run_page`, this would slow the ticks that set nothing.
-  hint.no_inline()
   while stimulus.next_preset(processor.now) is some(preset) {
     processor.set(preset.cell, preset.register, preset.value)
   }
