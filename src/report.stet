@@ -48,6 +48,7 @@ pub fn run<E>(
   page_size = chart.page_size(ticks)
   for first in 0..ticks by page_size {
     invariant Processor.step.calls.size == first
+    invariant are_on(probes, processor.network)
 
     // A page that wrote an overload line ended with a flush.
     invariant is_flushed()
