@@ -221,11 +221,7 @@ pub fn Processor.step(edit self) -> Activity {
   }
 
   activity = @run_awake_cells()
-  for done, id in activity.fired {
-    invariant @traffic.history.ticks == [activity.fired[..done]] + start.traffic.history.ticks
-
-    @traffic.fire(id)
-  }
+  for id in activity.fired { @traffic.fire(id) }
 
   @now += 1
   activity

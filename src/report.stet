@@ -47,6 +47,7 @@ pub fn run<E>(
   ticks = Int(stimulus.ticks)
   page_size = chart.page_size(ticks)
   for first in 0..ticks by page_size {
+    // Every tick before this page has been run.
     invariant Processor.step.calls.size == first
     invariant are_on(probes, processor.network)
 
