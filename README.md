@@ -207,8 +207,8 @@ same cell twice on one tick, even to the same value or after the run's end.
 Proved, for every program, network and tick. Unless a line rules out a crash, it's about the runs
 that don't crash.
 - **Order doesn't matter.** On each tick, each cell that any spike reaches runs its layer's program
-  once, on the exact sum of them all, from the stimulus and the connections alike. No other cell is
-  counted, or changed unless it's set.
+  once, on the exact sum of them all, from the stimulus and the connections alike. No other cell
+  runs or costs anything.
 - The ticks when a shape is over its layer, and the `x` and `y` that it covers on each, are worked out
   exactly, however far it has moved. Sending those cells their spikes, once each, on time and with
   the shape's weight, is only tested.
@@ -225,8 +225,9 @@ that don't crash.
 - **A tick's count is exactly the instructions that ran on it.** Every tick of the stimulus is run.
   Unless the output fails, each that's over the budget has its line passed on to be printed, and no
   other does. Reading `--budget`, wording the line, and printing it once and in order are only tested.
-- Once a page is drawn, no other tick runs until its overload lines have been passed on and a flush
-  has been asked for. That the flush reaches the file or pipe, and a page's length, are only tested.
+- Once a page with an overload is drawn, no other tick runs until its overload lines have been passed
+  on to be printed, and a flush has been asked for. That the flush reaches the file or pipe, and a
+  page's length, are only tested.
 - **Each instruction does what the table above says,** as [src/semantics.stet](src/semantics.stet)
   states it. So `in`, `add`, `sub` and `scale` give the exact answer if it fits, and otherwise the
   nearest limit. Each has the opcode that the table gives it. The registers' numbers, and turning a
@@ -238,13 +239,16 @@ that don't crash.
   options, and drawing the layers in that order, are only tested.
 - Unless the output fails, every tick is on a page that's passed to the chart. Drawing that page is
   only tested.
-- **A probe's entry is true.** Its registers, whether it ran or fired, and its sum are the processor's
-  for that tick. Its steps are just the instructions that ran and were counted, each with its exact
-  result. Its spikes from cells are just those that arrived, each with its sender, tick and weight. A
-  quiet entry's registers have just changed, and are what setting them and decaying on every tick give.
-- When the probes look at a tick inside their window, each probed cell that runs gets an entry. So does
-  each that's set, if its registers then differ from the tick before. The probes can only read the
-  processor and the stimulus, and the claims above hold with probes or without.
+- **A probe's entry is true, provided that the probe looks at the right moment:** after the tick's
+  shapes and `set` lines have been applied, and before its programs run. That timing is only tested.
+  The entry's registers, its sum, and whether the cell ran or fired are the processor's for that tick.
+  Its steps are just the instructions that ran and were counted, each with its exact result. Its spikes
+  from cells are just those that arrived, each with its sender, tick and weight. A quiet cell only has
+  an entry if its registers have just changed.
+- On each tick that the probes look at, each probed cell that runs gets an entry. That they look at
+  just the ticks you asked for, and that a quiet cell gets an entry whenever decay or a `set` line
+  changes it, are only tested.
+- Probes can only read the processor and the stimulus, and all of the above holds with probes or without.
 
 No proof covers running out of memory. Outside the parts that can't crash, an index or a sum that
 isn't proved to be in range is checked at run time, so a slip there would stop the command.
@@ -254,14 +258,14 @@ Only tested:
   command's whole output is compared with that of a slow model, which decays every cell on every tick.
   So are the cells' registers, with delays of up to 700 ticks. Discs, wide layers, shapes that
   travel millions of cells and the longest delays have tests of their own.
-- The rest of probing: reading its options, finding a named cell, listing the stimulus's spikes, that the
-  probes look at every tick, that no tick of decay is left out and no entry repeated, and the entries'
-  order, wording and place on the page. Random probes are compared with the slow model, and the output
-  without their entries is compared with that of a run that has none.
+- The rest of probing: reading its options, finding a named cell, listing the stimulus's spikes, and
+  printing each entry once, in order, with the right words and in its place on the page. Random probes
+  are compared with the slow model, and the output without their entries is compared with that of a
+  run that has none.
 - Whole runs with `set` lines. Random ones are compared with the slow model, and with the same lines
   in another order. Setting all four registers of four million cells, from a file of 540 MB, took 10 s
-  and 1.7 GB. A run with no `set` line only pays for two checks on each tick, which added up to
-  2% to the time of empty ticks, and nothing that could be measured to that of busy ones.
+  and 1.7 GB. A run with no `set` line only pays for two checks on each tick. REVIEWS.md compares its
+  time with that from before there were `set` lines.
 - That a run which is killed or stopped by Ctrl-C has delivered each finished page that has an
   overload, and that no other page costs a flush.
 - That a valid file is accepted and a mistake is reported at its line, and that no network file
