@@ -42,3 +42,39 @@ passed. The tests catch all three, and the program as it's committed has none of
 - `Processor.sets` always answers no.
 - `Settings.includes` opens the window four ticks late.
 - `run_page` has the probes look before the tick's registers are set.
+
+## 2027-01-08, a second review of the same code (f573e7f)
+
+**No bug was found.** This one looked where the first didn't. That one's three questions are still open.
+
+### What was tried
+- 1,322 large random experiments against a new model, 147 of them on a release build. They had up to
+  70,000 ticks, 20,000 `set` lines, 1,500 shapes and 3,000 rows, programs of 256 instructions, delays of
+  65,535, the rims of discs millions of cells wide, and layers named `layer`, `set`, `tick` or `probe`.
+  Every output was the same, byte for byte.
+- Whether a mistake gets the *right* line: one was planted in each file of those experiments, among mixed
+  line endings and byte-order marks. All 3,966 did.
+- 6,144 `bytes` lines, with every first byte. Each was listed or refused just as README.md says.
+- A reader that stalls for two minutes, and a run that's suspended and resumed, on pipes, sockets and
+  terminals, blocking or not. Also input that comes two minutes late. Nothing was lost.
+- Five signals other than Ctrl-C, a limit on the output file's size (exit 2), and a limit on memory
+  (exit 102, with the overloads so far delivered).
+- About 50 odd command lines and file names, text pasted from a word processor, and README.md's examples.
+- Input that's meant to be slow: five million rows, all 65,535 delays from each cell, 8,192 cells connected
+  to 8,192, every decay rate at once, a million `set` lines in regular patterns, and a million labels or
+  programs. None took over 3 s.
+
+### For the owner to decide
+4. **`bytes` ignores where the spaces are, so two slips can cancel out and give another instruction.**
+   `bytes a0 1 00 064` is read as `a0 10 00 64`, which skips 16 instructions where the student meant 1.
+   There's no warning if the program is long enough, though `list` shows it. `bytes 50 0 00 100` is
+   `add v 256`. One slip alone is refused, and `bytes 10000000` is allowed on purpose, so this isn't
+   counted as a bug. Should a word with an odd number of digits be a mistake?
+5. **A disc just off a layer's corner takes time,** though README.md says that shapes outside their layer
+   take none. With `layer e 2048x2048 gate`, `ticks 1000000` and `--chart off`,
+   `disc e 20000 at -17900,-17900` touches no cell and took 12 s. With no shape, or a box outside the layer,
+   it's 0.02 s. A likelier one, `disc e 100 at -86,-86` on 128x128, took 0.1 s, so this isn't counted as
+   a bug. Should README.md say that the square around a disc has to be outside too?
+
+One message is misleading: `box e 1x1 from 4294967295` is refused with "'until' has to be later than
+'from'", though it has no `until`. No run reaches that tick.
