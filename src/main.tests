@@ -120,6 +120,42 @@ test "a program that's written in bytes runs as its opcodes say" with scenarios 
   })
 }
 
+test "a bytes line that splits a byte is a mistake, for both commands" with scenarios {
+  words = each("50 0 0 1000", "a0 1 00 064")
+  command = each("run cells net bar", "list cells")
+  message = "neuron: cells:3: 'bytes' takes four bytes in hex, such as 58 00 00 04\n"
+  with_tool(() => {
+    // It's long enough for a jump over 16 instructions.
+    write_file("cells", "program relay\n  add v in\n  bytes {words}\n{"  fire\n".repeat(16)}end\n")
+    expect run_command(command) == CommandResult { exit_code: 1, stderr: message }
+  })
+}
+
+test "a word of a bytes line can hold several bytes" with scenarios {
+  programs = """
+    program p
+      bytes 10000000
+      bytes 5000 0064
+      bytes 50 00 0064
+      bytes a0 010064
+      bytes 58 00 00 04
+    end
+    """
+  expected = """
+    program p
+        0  10 00 00 00  fire
+        1  50 00 00 64  add v 100
+        2  50 00 00 64  add v 100
+        3  a0 01 00 64  below v 100 -> 5
+        4  58 00 00 04  add v in
+
+    """
+  with_tool(() => {
+    write_file("cells", programs)
+    expect run_command("list cells") == CommandResult { stdout: expected }
+  })
+}
+
 test "a mistake names its file and line" with scenarios {
   with_tool(() => {
     write_file("bad", "\noops")
