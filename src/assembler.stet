@@ -95,10 +95,22 @@ fn read_operand(line: Line, word: Str) -> Operand {
 
 // Reads an instruction that was assembled by hand, such as "bytes 58 00 00 04".
 fn read_bytes(line: Line, arguments: [Str]) -> Statement {
+  // It's the instruction that its words' whole bytes make. Any other line is refused.
+  claim match written_instruction(arguments) {
+    some(instruction) => succeeds and result.instruction == instruction
+    none => fails Mistake(mistake) and mistake.line == line.number
+  }
+
   some([a, b, c, d]) = codec.from_hex(arguments.join(""))
     else fail line.mistake("'bytes' takes four bytes in hex, such as 58 00 00 04")
   instruction = decode([a, b, c, d]) else fail line.mistake(Flaw.invalid.message)
   Statement { line: line.number, instruction }
+}
+
+spec fn written_instruction(words: [Str]) -> Instruction? {
+  if not words.all(word => codec.is_hex(word)) { return none }
+  [a, b, c, d] = words.flat_map(word => codec.hex_decoded(word) else []) else return none
+  decode([a, b, c, d])
 }
 
 fn Draft.finish(self) -> Program {

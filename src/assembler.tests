@@ -13,6 +13,23 @@ test "every form of instruction" {
   expect bytes_of("bytes c0 01 00 00\nbytes 10000000") == "c0010000 10000000"
 }
 
+test "spaces can go between any bytes, and never inside one" {
+  // Each bit of `gaps` puts a space before one of the digits.
+  (digits, gaps) = (each("500064", "5000064", "50000064", "500000640", "5000006400"), each(0..128))
+  var words = ""
+  for position, digit in digits.bytes {
+    if position > 0 and (gaps >> (position - 1)) % 2 == 1 { words.push(' ') }
+    words.add("{Char(digit)}")
+  }
+
+  if digits.size == 8 and words.words().all(word => word.size % 2 == 0) {
+    expect bytes_of("bytes {words}") == digits
+  } else {
+    expect mistake_in_body("bytes {words}")
+      == "2: 'bytes' takes four bytes in hex, such as 58 00 00 04"
+  }
+}
+
 test "each register has its number, on either side of an instruction" {
   registers = ["v", "a", "b", "c", "in"]
   (left, right) = (each(0..5), each(0..5))
