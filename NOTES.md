@@ -21,6 +21,7 @@
 15. A `set` line never makes a cell run, and costs nothing from the budget.
 16. The order of the `set` lines in a valid file never changes a run.
 17. A stimulus with no `set` line gives the same output as it did before there were any, and is as fast.
+18. A `bytes` line is read as the whole bytes that were written, or is refused at its line.
 
 ## Other rules
 - An overloaded tick runs to its end, so the budget never changes which cells fire, and the exit code is 0.

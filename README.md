@@ -146,7 +146,9 @@ only go forward, and a program has at most 256 instructions.
 
 An instruction is four bytes, laid out as the top of [src/instruction.stet](src/instruction.stet)
 says, and the registers `v`, `a`, `b`, `c` and `in` are 0 to 4. You can also write one by hand:
-`bytes 58 00 00 04` is `add v in`.
+`bytes 58 00 00 04` is `add v in`. Each word after `bytes` has to hold whole bytes, so an even number
+of hex digits, with four bytes in all. `58000004` and `5800 0004` are the same instruction, and
+`58 0 0 0004` is a mistake.
 
 ### Network
 
@@ -232,6 +234,9 @@ that don't crash.
   states it. So `in`, `add`, `sub` and `scale` give the exact answer if it fits, and otherwise the
   nearest limit. Each has the opcode that the table gives it. The registers' numbers, and turning a
   program's text into bytes, are only tested.
+- **The words after `bytes` are read as the whole bytes that were written.** If those aren't four bytes
+  that make an instruction, they're refused at their line. Splitting the line into words, and putting
+  the instruction in its program, are only tested.
 - **A cell's program can't crash or loop forever,** and a run costs at most the program's length.
 - No text can crash the assembler or the stimulus reader, and no bytes can crash the loader. A valid
   instruction's bytes decode to that instruction, and a program that loads is just its bytes, decoded.

@@ -101,8 +101,10 @@ fn read_bytes(line: Line, arguments: [Str]) -> Statement {
     none => fails Mistake(mistake) and mistake.line == line.number
   }
 
-  some([a, b, c, d]) = codec.from_hex(arguments.join(""))
-    else fail line.mistake("'bytes' takes four bytes in hex, such as 58 00 00 04")
+  misused = line.mistake("'bytes' takes four bytes in hex, such as 58 00 00 04")
+  var bytes = List<u8>()
+  for word in arguments { bytes.append(codec.from_hex(word) else fail misused) }
+  [a, b, c, d] = bytes else fail misused
   instruction = decode([a, b, c, d]) else fail line.mistake(Flaw.invalid.message)
   Statement { line: line.number, instruction }
 }
