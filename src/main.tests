@@ -389,6 +389,33 @@ test "a dot crosses the whole of a wide eye" with scenarios {
   })
 }
 
+const gate = "program gate\n  below in 100 done\n  fire\ndone:\nend"
+
+test "discs move in at all four corners" with scenarios {
+  stimulus = """
+    ticks 5
+    disc eye 20 at -18,-18 move 1,0
+    disc eye 21 at 5,-18 move 0,1
+    disc eye 12 at -11,5 move 1,-1 every 2
+    disc eye 9 at 7,5 move -1,0
+    """
+  expected = """
+    tick  0         1         2         3         4
+    eye   ........  ........  .......#  ......##  #.....##
+          ........  ........  ........  .......#  ......##
+          ........  ........  ........  ........  .......#
+          ........  ........  ........  ........  ........
+          ........  ........  ........  ........  #.......
+          ........  ........  .......#  ......##  ##...###
+
+    eye: 19 spikes
+    5 ticks, 19 cell runs, 38 instructions
+    0 ticks overloaded: the busiest ran 24 instructions, budget 10,000
+
+    """
+  expect_output(gate, "layer eye 8x6 gate", stimulus, "--chart frames", expected)
+}
+
 test "--show chooses the layers" with scenarios {
   with_tool(() => {
     expect run_command("run cells net bar --show out").stdout

@@ -111,6 +111,33 @@ test "a box is played on just the ticks when it covers a cell" (
   }
 }
 
+// The layer is on the disc's rim, at any angle, and the disc moves a little on each tick.
+test "a layer that cuts off a disc still gets just the cells whose centers are inside it" (
+  diameter: Length,
+  degrees: u16,
+  x: Track,
+  y: Track,
+) {
+  size = each(diameter, diameter % 40 + 1)
+  (radius, angle) = (F64(size) / 2.0, F64(degrees).to_radians())
+  left = (-radius * (1.0 + angle.cos())).to_int_clamped(-size, 0)
+  top = (-radius * (1.0 + angle.sin())).to_int_clamped(-size, 0)
+  var frames = List<Text>()
+  for tick in 0..6 {
+    var frame = ""
+    for cell in 0..x.extent * y.extent {
+      dx = F64(cell % x.extent - left - tick * x.step) + 0.5 - radius
+      dy = F64(cell / x.extent - top - tick * y.step) + 0.5 - radius
+      frame.push(if dx * dx + dy * dy <= radius * radius { '1' } else { '0' })
+    }
+
+    frames.push(frame)
+  }
+
+  text = "ticks 6\ndisc eye {size} at {left},{top} move {x.step},{y.step}"
+  expect spikes("{x.extent}x{y.extent}", text) == frames.join(" ")
+}
+
 test "a cell's touches are in the order of their lines, whenever the shapes arrived" {
   network = read_network("layer eye 1x1 idle\nlayer ear 1x1 idle", assemble("program idle\nend"))
   text = """
