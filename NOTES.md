@@ -22,6 +22,7 @@
 16. The order of the `set` lines in a valid file never changes a run.
 17. A stimulus with no `set` line gives the same output as it did before there were any, and is as fast.
 18. A `bytes` line is read as the whole bytes that were written, or is refused at its line.
+19. A disc covers exactly the cells whose centers are inside it, and the rows that it misses cost no time.
 
 ## Other rules
 - An overloaded tick runs to its end, so the budget never changes which cells fire, and the exit code is 0.

@@ -211,9 +211,11 @@ that don't crash.
 - **Order doesn't matter.** On each tick, each cell that any spike reaches runs its layer's program
   once, on the exact sum of them all, from the stimulus and the connections alike. No other cell
   runs or costs anything.
-- The ticks when a shape is over its layer, and the `x` and `y` that it covers on each, are worked out
-  exactly, however far it has moved. Sending those cells their spikes, once each, on time and with
-  the shape's weight, is only tested.
+- The ticks when the box around a shape is over its layer, and the `x` and `y` that the shape covers on
+  each, are worked out exactly, however far it has moved. Sending those cells their spikes, once each,
+  on time and with the shape's weight, is only tested.
+- On those ticks, a shape only works out the rows in which it covers a cell, and at most two more. The
+  time that this takes is only tested.
 - **A quiet cell decays just as if it had been visited on every tick,** however long the spell, and
   each register by its own `decay` or `leak`. Decay never strengthens a value or takes it past zero.
 - **Setting a register only stores the number.** On that tick it's exactly that value, and a program that
@@ -275,10 +277,12 @@ Only tested:
   overload, and that no other page costs a flush.
 - That a valid file is accepted and a mistake is reported at its line, and that no network file
   crashes its reader.
-- That quiet cells, and shapes that are outside their layer, take no time, and that a chart takes
-  about as long as the run and its text. So do a few probes: four added 10 to 25% to the time of
-  large busy networks, and up to 40% to that of almost empty ticks. Probing takes a byte for each
-  connection, and keeps one page's entries in memory.
+- That quiet cells take no time, and nor does a shape while the box around it is outside its layer. At
+  other times it costs the cells that it covers, and a little on each tick that doesn't grow with the
+  shape or the layer. That's all that a disc just off a corner costs.
+- That a chart takes about as long as the run and its text. So do a few probes: four added 10 to 25% to
+  the time of large busy networks, and up to 40% to that of almost empty ticks. Probing takes a byte
+  for each connection, and keeps one page's entries in memory.
 - That the largest network runs. A busy network of four million cells ran about 30 million programs a
   second on one core. With every connection in use and every cell firing, a tick took over a second,
   and 20 ticks took 1.6 GB. Each spike that's still on its way takes 8 bytes, so long delays in a busy

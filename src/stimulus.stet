@@ -236,9 +236,11 @@ fn Shape.cover(self, tick: Tick, layer: Layer, send: fn(CellId, Level)) {
   }
 
   (left, top) = @corner(tick)
-  for y in max(top, 0)..min(top + @outline.height(), layer.height) {
+  (first_row, end_row) = @outline.rows_reaching(-left, layer.width - left)
+  for y in max(top + first_row, 0)..min(top + end_row, layer.height) {
     // The rows above are done, including any that the shape doesn't reach.
     invariant every row in 0..y { @is_row_picked(tick, row, layer.width) }
+    invariant not is_played or Outline.span.calls.size <= Layer.cell_at.calls.size + 1
 
     (start, end) = @outline.span(y - top)
     for x in max(left + start, 0)..min(left + end, layer.width) {
@@ -303,4 +305,48 @@ fn Outline.span(self, row: Int) -> (Int, Int) {
       (margin, diameter - margin)
     }
   }
+}
+
+// The first row that covers any of the columns `start..end`, and one past the last. Some of those
+// columns have to be in the box around the outline.
+fn Outline.rows_reaching(self, start: Int, end: Int) -> (Int, Int) {
+  proved require start < end
+  claim 0 <= result.0 and result.1 <= @height()
+
+  // None is left out.
+  claim every row in 0..@height() {
+    every column in start..end { not @row_has(row, column) or result.0 <= row < result.1 }
+  }
+
+  // Each covers the column that's nearest to the middle.
+  claim if start < @width() and 0 < end {
+    every row in result.0..result.1 { @row_has(row, (@width() / 2).clamp(start, end - 1)) }
+  }
+
+  match self {
+    :box(_, height) => (0, height)
+    :disc(diameter) => {
+      tallest = (diameter / 2).clamp(start, end - 1)
+
+      // A column this near the middle has every row. That saves most discs a square root.
+      across = 2 * tallest + 1 - diameter
+      if across * across < 2 * diameter { return (0, diameter) }
+
+      // A disc's columns have the same spans as its rows.
+      prove every row: Int {
+        every column in start..end { not @row_has(row, column) or @row_has(tallest, row) }
+      } by {
+        proof nearer_is_taller(diameter, row, column, tallest)
+      }
+
+      @span(tallest)
+    }
+  }
+}
+
+proof fn nearer_is_taller(diameter: Length, row: Int, column: Int, nearer: Int) {
+  require column <= nearer <= diameter / 2 or diameter / 2 <= nearer <= column
+
+  spec disc = Outline.disc(diameter)
+  claim if disc.row_has(row, column) { disc.row_has(nearer, row) }
 }
