@@ -1145,6 +1145,16 @@ test "a mistake in a set line is reported at its line" with scenarios {
   })
 }
 
+test "a line of no known kind is offered all four" with scenarios {
+  line = each("Set eye[0,0] v 1", "box eye", "disc eye", "ticks", "ticks 1 2")
+  forms = "'ticks N', 'box LAYER WIDTHxHEIGHT', 'disc LAYER DIAMETER' or 'set CELL REGISTER VALUE'"
+  with_tool(() => {
+    write_file("scene", "ticks 2\n{line}\n")
+    expect run_command("run cells net scene")
+      == CommandResult { exit_code: 1, stderr: "neuron: scene:2: expected {forms}\n" }
+  })
+}
+
 test "set lines agree with the slow model, in any order, with probes or without" (seed: u64)
     with scenarios {
   set_time_limit(120s)
