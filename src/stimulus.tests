@@ -214,6 +214,30 @@ test mistake_in {
   "disc eye 1 from 3 until 3" => "1: 'until' has to be later than 'from'"
 }
 
+const readme: [u8] = embed "../README.md"
+
+// The lines of the examples under README.md's "Stimulus", so a new kind is tried once it's
+// described.
+fn documented_lines() -> List<Text> {
+  (_, some(rest)) = readme.utf8_lossy().cut_text("### Stimulus") else panic("it has that section")
+  var lines = List<Text>(), is_example = false
+  for line in rest.cut_text("\n## ").0.lines() {
+    if line == "```" { is_example = not is_example } else if is_example { lines.push(line) }
+  }
+
+  lines
+}
+
+test "any kind of line that's misspelled is told how to write that kind" {
+  lines = documented_lines()
+  expect lines.size >= 4
+  for line in lines {
+    for misspelled in [line.upper_ascii(), "{line[1..]}", "x{line}"] {
+      expect mistake_in(misspelled).contains("'{line.cut(' ').0} ")
+    }
+  }
+}
+
 test "a set line with a missing or extra word" {
   rest = each(
     "",
