@@ -1,7 +1,7 @@
 # Notes
 
 ## Open questions
-- **Should the message for a line of no known kind mention `set`?** A stimulus with no `set` line has to give the same output as before, so it still lists only `ticks`, `box` and `disc`. A line that starts with `set` has messages of its own.
+None.
 
 ## Rules that must always hold
 1. The order in which spikes reach a cell on one tick never changes what it does.
@@ -20,7 +20,7 @@
 14. On a `set` line's tick, its register is exactly its value. No other register is changed, or gains or loses a tick of decay.
 15. A `set` line never makes a cell run, and costs nothing from the budget.
 16. The order of the `set` lines in a valid file never changes a run.
-17. A stimulus with no `set` line gives the same output as it did before there were any, and is as fast.
+17. A stimulus with no `set` line gives the same output as it did before there were any, and is as fast. The exception is the message for a line of no known kind, which offers `set` too.
 18. A `bytes` line is read as the whole bytes that were written, or is refused at its line.
 19. A disc covers exactly the cells whose centers are inside it, and the rows that it misses cost no time.
 

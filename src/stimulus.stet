@@ -70,8 +70,9 @@ pub fn read_stimulus(text: Str, network: Network) -> Stimulus fails Mistake {
 
       presets.push(preset)
     }
-    else =>
-      fail line.mistake("expected 'ticks N', 'box LAYER WIDTHxHEIGHT' or 'disc LAYER DIAMETER'")
+    else => fail line.mistake(
+      "expected 'ticks N', 'box LAYER WIDTHxHEIGHT', 'disc LAYER DIAMETER' or 'set CELL REGISTER VALUE'"
+    )
   })
 
   length = ticks else fail Mistake { line: 1, message: "a line such as 'ticks 40' is needed" }

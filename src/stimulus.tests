@@ -205,7 +205,7 @@ test mistake_in {
   ""                          => "1: a line such as 'ticks 40' is needed"
   "ticks 1\nticks 2"          => "2: 'ticks' was already given"
   "ticks 0"                   => "1: a number of ticks is a whole number from 1 to 4294967295, not '0'"
-  "box eye"                   => "1: expected 'ticks N', 'box LAYER WIDTHxHEIGHT' or 'disc LAYER DIAMETER'"
+  "box eye"                   => "1: expected 'ticks N', 'box LAYER WIDTHxHEIGHT', 'disc LAYER DIAMETER' or 'set CELL REGISTER VALUE'"
   "disc ear 1"                => "1: there's no layer named 'ear'"
   "disc eye 1 at"             => "1: 'at' has no value after it"
   "disc eye 1 from 1 from 2"  => "1: 'from' was already given"
