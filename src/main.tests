@@ -416,6 +416,33 @@ test "discs move in at all four corners" with scenarios {
   expect_output(gate, "layer eye 8x6 gate", stimulus, "--chart frames", expected)
 }
 
+test "a shape from the last tick that can be written does nothing" with scenarios {
+  stimulus = """
+    ticks 3
+    box eye 1x1 from 4294967295
+    disc eye 1 from 4294967295 move 1,0
+    box eye 1x1 at 1,0 from 1
+    """
+  expected = """
+    tick        0
+    eye[1,0]    .||
+
+    eye: 2 spikes
+    3 ticks, 2 cell runs, 4 instructions
+    0 ticks overloaded: the busiest ran 2 instructions, budget 10,000
+
+    """
+  expect_output(gate, "layer eye 2x1 gate", stimulus, "", expected)
+}
+
+test "an until that's written has to be later than from, even on that tick" with scenarios {
+  message = "neuron: scene:3: 'until' has to be later than 'from'\n"
+  with_tool(() => {
+    write_file("scene", "ticks 3\nbox eye 1x1\nbox eye 1x1 from 4294967295 until 4294967295\n")
+    expect run_command("run cells net scene") == CommandResult { exit_code: 1, stderr: message }
+  })
+}
+
 test "--show chooses the layers" with scenarios {
   with_tool(() => {
     expect run_command("run cells net bar --show out").stdout
