@@ -214,6 +214,20 @@ test mistake_in {
   "disc eye 1 from 3 until 3" => "1: 'until' has to be later than 'from'"
 }
 
+// Each setting is left out, or is at or beside an end of its range.
+test "settings that are in range are only refused for a written until that's too early" {
+  outline = each("box eye 1x1", "disc eye 4194304")
+  path = each("", "at -4194304,4194304", "move 4194304,-4194304", "move -1,1 every 4294967295")
+  ticks: List<Int?> = [none, 0, 1, 4_294_967_294, 4_294_967_295]
+  (from, until) = (each(ticks), each(ticks))
+  var line = "{outline} {path}"
+  if from is some(tick) { line.add(" from {tick}") }
+  if until is some(tick) { line.add(" until {tick}") }
+  is_too_early = until is some(tick) and tick <= (from else 0)
+  expect mistake_in("ticks 1\n{line}")
+    == if is_too_early { "2: 'until' has to be later than 'from'" } else { "none" }
+}
+
 const readme: [u8] = embed "../README.md"
 
 // The lines of the examples under README.md's "Stimulus", so a new kind is tried once it's
