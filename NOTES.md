@@ -20,7 +20,7 @@ None.
 14. On a `set` line's tick, its register is exactly its value. No other register is changed, or gains or loses a tick of decay.
 15. A `set` line never makes a cell run, and costs nothing from the budget.
 16. The order of the `set` lines in a valid file never changes a run.
-17. A stimulus with no `set` line gives the same output as it did before there were any, and is as fast. The exception is the message for a line of no known kind, which offers `set` too.
+17. A stimulus with no `set` line gives the same output as it did before there were any, and is as fast. The exceptions are the message for a line of no known kind, which offers `set` too, and a shape with `from 4294967295` and no `until`, which is accepted.
 18. A `bytes` line is read as the whole bytes that were written, or is refused at its line.
 19. A disc covers exactly the cells whose centers are inside it, and the rows that it misses cost no time.
 
@@ -36,6 +36,7 @@ None.
 - Layers don't wrap round at their edges. A row that connects nothing at all is a mistake.
 - A layer has to be declared above the rows that name it.
 - Names of programs, labels and layers are ASCII: a letter, and then letters, digits or `_`. Case matters.
+- A shape that would appear after the run's end does nothing. An `until` that's written has to be later than `from`, even then.
 - Spikes that are still on their way when the run ends are dropped.
 - `--show` only changes the chart. The budget and the totals cover every layer.
 - A raster numbers every tenth tick, or every twentieth once they have ten digits.

@@ -126,7 +126,10 @@ fn read_shape(line: Line, outline: Outline, network: Network) -> Visit {
     }
   }
 
-  if shape.until <= shape.from { fail line.mistake("'until' has to be later than 'from'") }
+  if given.has("until") and shape.until <= shape.from {
+    fail line.mistake("'until' has to be later than 'from'")
+  }
+
   shape.visit_to(network.layers[layer])
 }
 
