@@ -98,6 +98,12 @@ its chart and before its overload lines. Probes don't depend on `--show`, and ne
 
 A value that was clamped is followed by the exact one, as in `in 32767 (clamped from 40000)`.
 
+Many probes with many shapes are slow. Each time that a probed cell runs, its probe looks through all
+the shapes that are showing, on every layer. So that cost grows with the number of probed cells that
+run, times the number of those shapes, times the ticks that are probed. With a `box` line for each cell
+of a 256x256 layer, 200 ticks took 0.4 s with no probe, 4 s with 64 and 13 s with 256. To shorten it,
+probe fewer cells, or use `--probe-from` and `--probe-until`.
+
 ## The processor
 
 On each tick, from 0, it adds up the spikes that arrive at each cell, and then runs those cells'

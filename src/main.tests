@@ -867,6 +867,45 @@ test "every spike that arrives inside the window has a line, in order" with scen
   expect_output(programs, network, stimulus, options, expected)
 }
 
+test "a probe picks its own spikes out of many shapes" with scenarios {
+  stimulus = """
+    ticks 2
+    box eye 1x1 at 1,0 weight 0
+    box eye 1x1 at 1,0 weight 1
+    box eye 1x1 at 1,0 weight 0
+    box eye 1x1 at 1,0 weight 1
+    box eye 1x1 at 1,0 weight 0
+    box eye 1x1 at 1,0 weight 1
+    box eye 1x1 at 1,0 weight 0
+    box eye 1x1 from 1 weight 9
+    box eye 1x1 at 1,0 weight 0
+    box eye 1x1 at 1,0 weight 1
+    box eye 1x1 at 1,0 weight 0
+    box eye 1x1 at 1,0 weight 1
+    box eye 1x1 at 1,0 weight 0
+    box eye 1x1 at 1,0 weight 1
+    box eye 1x1 at 1,0 weight 0
+    disc eye 1 weight 17
+    box eye 2x1 weight 80
+    """
+  expected = """
+    probe eye[0,0] tick 0 ran: v 0 a 0 b 0 c 0
+      17 from stimulus line 17
+      80 from stimulus line 18
+      in 97
+    probe eye[0,0] tick 1 fired: v 0 a 0 b 0 c 0
+      9 from stimulus line 9
+      17 from stimulus line 17
+      80 from stimulus line 18
+      in 106
+    eye: 1 spike
+    2 ticks, 4 cell runs, 5 instructions
+    0 ticks overloaded: the busiest ran 3 instructions, budget 10,000
+
+    """
+  expect_output(gate, "layer eye 2x1 gate", stimulus, "--chart off --probe eye[0,0]", expected)
+}
+
 test "entries come between a raster's page and its overloads" with scenarios {
   programs = """
     program relay
