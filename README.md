@@ -220,8 +220,8 @@ that don't crash.
 - The ticks when the box around a shape is over its layer, and the `x` and `y` that the shape covers on
   each, are worked out exactly, however far it has moved. Sending those cells their spikes, once each,
   on time and with the shape's weight, is only tested.
-- On those ticks, a shape only works out the rows in which it covers a cell, and at most two more. The
-  time that this takes is only tested.
+- On each of those ticks, the number of a shape's rows that are worked out is at most two more than the
+  number of cells that it covers. The time that this takes is only tested.
 - **A quiet cell decays just as if it had been visited on every tick,** however long the spell, and
   each register by its own `decay` or `leak`. Decay never strengthens a value or takes it past zero.
 - **Setting a register only stores the number.** On that tick it's exactly that value, and a program that

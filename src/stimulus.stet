@@ -232,8 +232,8 @@ fn Shape.cover(self, tick: Tick, layer: Layer, send: fn(CellId, Level)) {
   claim before Layer.cell_at(_, x, y) { @is_over(tick, x, y) }
   claim every y in 0..layer.height { @is_row_picked(tick, y, layer.width) }
 
-  // On a tick when it's played, its work follows the cells that it picks: each row that it works
-  // out has one, apart from a fixed few.
+  // On a tick when it's played, it works out at most two more rows than it picks cells, however
+  // many rows miss the layer.
   spec is_played = -@outline.width() < @at.0 + (tick - @from) / @period * @move.0 < layer.width
   claim before Outline.span(_, _) {
     not is_played or Outline.span.calls.size <= Layer.cell_at.calls.size + 1
