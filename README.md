@@ -277,8 +277,7 @@ Only tested:
   run that has none.
 - Whole runs with `set` lines. Random ones are compared with the slow model, and with the same lines
   in another order. Setting all four registers of four million cells, from a file of 540 MB, took 10 s
-  and 1.7 GB. A run with no `set` line only pays for two checks on each tick. REVIEWS.md compares its
-  time with that from before there were `set` lines.
+  and 1.7 GB. A run with no `set` line only pays for two checks on each tick.
 - That a run which is killed or stopped by Ctrl-C has delivered each finished page that has an
   overload, and that no other page costs a flush.
 - That a valid file is accepted and a mistake is reported at its line, and that no network file
