@@ -1,10 +1,9 @@
-import ./assembler { assemble }
-import ./wiring { read_network }
+import ./fixtures { network_of }
 import ./level
 
 // The cells of eye are 0 to 5, and out is 6.
 fn drawn(style: Style) -> Text {
-  network = read_network("layer eye 3x2 idle\nlayer out 1x1 idle", assemble("program idle\nend"))
+  network = network_of("layer eye 3x2 idle\nlayer out 1x1 idle")
   page = [
     Activity { tick: 60, fired: [5, 0] },
     Activity { tick: 61, fired: [6, 5], instructions: 10 },

@@ -1,11 +1,8 @@
-import ./assembler { assemble }
+import ./fixtures { network_of }
 import ./stimulus { read_stimulus }
-import ./wiring { read_network }
-
-const programs = "program relay\nfire\nend\nprogram hold\nleak v 40\nadd v in\nend"
 
 fn entries_of(network_text: Str, stimulus_text: Str, cells: [CellId]) -> List<Entry> {
-  network = read_network(network_text, assemble(programs))
+  network = network_of(network_text)
   var stimulus = read_stimulus(stimulus_text, network)
   var processor = Processor(network), probes = Probes(network, cells, Settings {})
   for tick in 0..stimulus.ticks {
@@ -19,7 +16,7 @@ fn entries_of(network_text: Str, stimulus_text: Str, cells: [CellId]) -> List<En
 
 test "a cell has entries when it runs, and for as long as it then decays" {
   stimulus = "ticks 12\nbox n 1x1 from 1 until 2\nbox n 1x1 from 8 until 9 weight -50"
-  entries = entries_of("layer n 1x1 hold", stimulus, [0])
+  entries = entries_of("layer n 1x1 drain", stimulus, [0])
   expect entries.map(entry => (Int(entry.tick), Int(entry.registers[0]), entry.run is not none))
     == [
       (1, 100, true),
@@ -34,7 +31,7 @@ test "a cell has entries when it runs, and for as long as it then decays" {
 
 // The tick and `v` of each entry, for a quiet cell whose `v` is set to these values on these ticks.
 fn entries_when_set(values: [(Int, Level)], from: Int = 0) -> List<(Int, Int)> {
-  network = read_network("layer n 1x1 hold", assemble(programs))
+  network = network_of("layer n 1x1 drain")
   stimulus = read_stimulus("ticks 12", network)
   var processor = Processor(network), probes = Probes(network, [0], Settings { from })
   for tick in 0..stimulus.ticks {

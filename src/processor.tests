@@ -1,27 +1,9 @@
 import random
 import ./assembler { assemble }
+import ./fixtures { network_of }
 import ./instruction { Register }
 import ./model { Model, Sent, Store, any_design, any_level }
 import ./wiring { read_network }
-
-const programs = """
-  program relay
-    fire
-  end
-  program positive
-    below in 1 done
-    fire
-  done:
-  end
-  program memory
-    leak v 1
-    decay a 1
-    add v in
-    add a in
-  end
-  """
-
-fn network_of(text: Str) -> Network { read_network(text, assemble(programs)) }
 
 test "a spike crosses each connection once, after its delay" {
   network = network_of("""

@@ -1,8 +1,7 @@
-import ./assembler { assemble }
+import ./fixtures { network_of }
 import ./chart { Style }
 import ./probe { Settings }
 import ./stimulus { read_stimulus }
-import ./wiring { read_network }
 
 fn output_of(network: Network, stimulus: Str, chart: Chart) -> Text {
   var output = List<u8>()
@@ -18,7 +17,7 @@ fn output_of(network: Network, stimulus: Str, chart: Chart) -> Text {
 }
 
 test "only a page with an overload costs a flush" {
-  network = read_network("layer eye 3x1 relay", assemble("program relay\nfire\nend"))
+  network = network_of("layer eye 3x1 relay")
   stimulus = read_stimulus("ticks 200\nbox eye 2x1\nbox eye 3x1 from 70 until 73", network)
   (style, budget, expected) = each(
     (Style.raster, 2, 1),
@@ -43,7 +42,7 @@ test "only a page with an overload costs a flush" {
 
 // All that's printed above the totals, for one layer whose cells fire whenever they're woken.
 fn pages_of(style: Style, size: Str, stimulus: Str) -> Text {
-  network = read_network("layer eye {size} relay", assemble("program relay\nfire\nend"))
+  network = network_of("layer eye {size} relay")
   output = output_of(network, stimulus, Chart(style, network.layers, budget: 1))
   output.cut_text("eye: ").0
 }

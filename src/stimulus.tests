@@ -1,9 +1,6 @@
-import ./assembler { assemble }
-import ./wiring { read_network }
+import ./fixtures { network_of }
 
-fn eye(size: Str) -> Network {
-  read_network("layer eye {size} idle", assemble("program idle\nend"))
-}
+fn eye(size: Str) -> Network { network_of("layer eye {size} idle") }
 
 // How many spikes each cell gets, with a word for each tick.
 fn spikes(size: Str, text: Str) -> Text {
@@ -139,7 +136,7 @@ test "a layer that cuts off a disc still gets just the cells whose centers are i
 }
 
 test "a cell's touches are in the order of their lines, whenever the shapes arrived" {
-  network = read_network("layer eye 1x1 idle\nlayer ear 1x1 idle", assemble("program idle\nend"))
+  network = network_of("layer eye 1x1 idle\nlayer ear 1x1 idle")
   text = """
     ticks 3
     box eye 1x1 from 2 weight 5

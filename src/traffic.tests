@@ -1,10 +1,9 @@
-import ./assembler { assemble }
-import ./wiring { read_network }
+import ./fixtures { network_of }
 
 // The weights of the spikes that reach the tapped cells, with a word for each tick after cell 0
 // fires.
 fn tapped(rows: Str, cells: [CellId]) -> Text {
-  network = read_network("layer n 1000x1 idle\n{rows}", assemble("program idle\nend"))
+  network = network_of("layer n 1000x1 idle\n{rows}")
   taps = Taps(network, cells)
   var traffic = Traffic(network), inbox = Inbox(1000), ticks = List<Text>()
   traffic.fire(0)

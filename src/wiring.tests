@@ -1,9 +1,7 @@
-import ./assembler { assemble }
+import ./fixtures { network_of }
 
 // The cells of p are 0 to 5, and those of q are 6 and 7.
-fn network_with(rows: Str) -> Network {
-  read_network("layer p 3x2 idle\nlayer q 2x1 idle\n{rows}", assemble("program idle\nend"))
-}
+fn network_with(rows: Str) -> Network { network_of("layer p 3x2 idle\nlayer q 2x1 idle\n{rows}") }
 
 fn pairs(rows: Str) -> Text {
   network = network_with(rows)
