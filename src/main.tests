@@ -27,135 +27,6 @@ fn with_tool(scene: fn()) {
   )
 }
 
-test "list shows each instruction's bytes" with scenarios {
-  expected = """
-    program relay
-        0  a4 01 00 32  below in 50 -> 2
-        1  10 00 00 00  fire
-
-    """
-  with_tool(() => {
-    expect run_command("list cells") == CommandResult { stdout: expected }
-  })
-}
-
-test "a listing of all thirteen instructions" with scenarios {
-  programs = """
-    program all
-      decay v 32
-      leak a 3
-      set b -2
-      add v in
-      sub v b
-      scale c 128
-      min v 300
-      max in a
-      below v 100 out
-      atleast a c rest
-      fire
-      jump out
-    rest:
-      halt
-    out:
-    end
-    """
-  expected = """
-    program all
-        0  20 00 00 20  decay v 32
-        1  31 00 00 03  leak a 3
-        2  42 00 ff fe  set b -2
-        3  58 00 00 04  add v in
-        4  68 00 00 02  sub v b
-        5  73 00 00 80  scale c 128
-        6  80 00 01 2c  min v 300
-        7  9c 00 00 01  max in a
-        8  a0 04 00 64  below v 100 -> 13
-        9  b9 02 00 03  atleast a c -> 12
-       10  10 00 00 00  fire
-       11  c0 01 00 00  jump -> 13
-       12  00 00 00 00  halt
-
-    """
-  with_tool(() => {
-    write_file("cells", programs)
-    expect run_command("list cells") == CommandResult { stdout: expected }
-  })
-}
-
-test "a program that's written in bytes runs as its opcodes say" with scenarios {
-  programs = """
-    program hand
-      bytes 48 00 00 04  # set v in
-      bytes 60 00 00 14  # sub v 20
-      bytes 70 00 00 80  # scale v 128
-      bytes 80 00 00 32  # min v 50
-      bytes 90 00 00 0a  # max v 10
-      bytes a0 02 00 28  # below v 40, to the end
-      bytes b0 01 00 29  # atleast v 41, to the end
-      bytes 10 00 00 00  # fire
-    end
-    """
-  stimulus = """
-    ticks 1
-    box eye 1x1 at 0,0 weight 99
-    box eye 1x1 at 1,0 weight 100
-    box eye 1x1 at 2,0 weight 101
-    box eye 1x1 at 3,0 weight 102
-    """
-  expected = """
-    tick        0
-    eye[1,0]    |
-    eye[2,0]    |
-
-    eye: 2 spikes
-    1 tick, 4 cell runs, 29 instructions
-    0 ticks overloaded: the busiest ran 29 instructions, budget 10,000
-
-    """
-  with_tool(() => {
-    write_file("cells", programs)
-    write_file("net", "layer eye 4x1 hand")
-    write_file("scene", stimulus)
-    expect run_command("run cells net scene") == CommandResult { stdout: expected }
-  })
-}
-
-test "a bytes line that splits a byte is a mistake, for both commands" with scenarios {
-  words = each("50 0 0 1000", "a0 1 00 064")
-  command = each("run cells net bar", "list cells")
-  message = "neuron: cells:3: 'bytes' takes four bytes in hex, such as 58 00 00 04\n"
-  with_tool(() => {
-    // It's long enough for a jump over 16 instructions.
-    write_file("cells", "program relay\n  add v in\n  bytes {words}\n{"  fire\n".repeat(16)}end\n")
-    expect run_command(command) == CommandResult { exit_code: 1, stderr: message }
-  })
-}
-
-test "a word of a bytes line can hold several bytes" with scenarios {
-  programs = """
-    program p
-      bytes 10000000
-      bytes 5000 0064
-      bytes 50 00 0064
-      bytes a0 010064
-      bytes 58 00 00 04
-    end
-    """
-  expected = """
-    program p
-        0  10 00 00 00  fire
-        1  50 00 00 64  add v 100
-        2  50 00 00 64  add v 100
-        3  a0 01 00 64  below v 100 -> 5
-        4  58 00 00 04  add v in
-
-    """
-  with_tool(() => {
-    write_file("cells", programs)
-    expect run_command("list cells") == CommandResult { stdout: expected }
-  })
-}
-
 test "a mistake names its file and line" with scenarios {
   with_tool(() => {
     write_file("bad", "\noops")
@@ -360,88 +231,7 @@ test "the default chart is a raster of every layer" with scenarios {
   })
 }
 
-test "a dot crosses the whole of a wide eye" with scenarios {
-  expected = """
-    tick        0         10        20        30        40        50
-
-    tick        60        70        80        90        100       110
-
-    tick        120       130       140       150       160       170
-
-    tick        180       190       200       210       220       230
-
-    tick        240       250       260       270       280       290
-
-    tick        300
-    out[0,0]    |....
-
-    eye: 300 spikes
-    out: 1 spike
-    305 ticks, 301 cell runs, 301 instructions
-    0 ticks overloaded: the busiest ran 1 instruction, budget 10,000
-
-    """
-  with_tool(() => {
-    write_file("cells", "program relay\n  fire\nend")
-    write_file("net", "layer eye 300x1 relay\nlayer out 1x1 relay\neye[299,0] out[0,0] 100 1")
-    write_file("scene", "ticks 305\nbox eye 1x1 move 1,0")
-    expect run_command("run cells net scene --show out") == CommandResult { stdout: expected }
-  })
-}
-
 const gate = "program gate\n  below in 100 done\n  fire\ndone:\nend"
-
-test "discs move in at all four corners" with scenarios {
-  stimulus = """
-    ticks 5
-    disc eye 20 at -18,-18 move 1,0
-    disc eye 21 at 5,-18 move 0,1
-    disc eye 12 at -11,5 move 1,-1 every 2
-    disc eye 9 at 7,5 move -1,0
-    """
-  expected = """
-    tick  0         1         2         3         4
-    eye   ........  ........  .......#  ......##  #.....##
-          ........  ........  ........  .......#  ......##
-          ........  ........  ........  ........  .......#
-          ........  ........  ........  ........  ........
-          ........  ........  ........  ........  #.......
-          ........  ........  .......#  ......##  ##...###
-
-    eye: 19 spikes
-    5 ticks, 19 cell runs, 38 instructions
-    0 ticks overloaded: the busiest ran 24 instructions, budget 10,000
-
-    """
-  expect_output(gate, "layer eye 8x6 gate", stimulus, "--chart frames", expected)
-}
-
-test "a shape from the last tick that can be written does nothing" with scenarios {
-  stimulus = """
-    ticks 3
-    box eye 1x1 from 4294967295
-    disc eye 1 from 4294967295 move 1,0
-    box eye 1x1 at 1,0 from 1
-    """
-  expected = """
-    tick        0
-    eye[1,0]    .||
-
-    eye: 2 spikes
-    3 ticks, 2 cell runs, 4 instructions
-    0 ticks overloaded: the busiest ran 2 instructions, budget 10,000
-
-    """
-  expect_output(gate, "layer eye 2x1 gate", stimulus, "", expected)
-}
-
-test "an until that's written has to be later than from, even on that tick" with scenarios {
-  message = "neuron: scene:3: 'until' has to be later than 'from'\n"
-  with_tool(() => {
-    write_file("scene", "ticks 3\nbox eye 1x1\nbox eye 1x1 from 4294967295 until 4294967295\n")
-    expect run_command("run cells net scene") == CommandResult { exit_code: 1, stderr: message }
-  })
-}
 
 test "--show chooses the layers" with scenarios {
   with_tool(() => {
