@@ -2,6 +2,7 @@
 import server/scenarios { CommandResult, run_command }
 import ../main
 import ../fixtures { shared_programs }
+import ../model_command { Experiment }
 
 // The three files of a run, which messages call cells, net and scene.
 //
@@ -11,6 +12,14 @@ pub data Files {
   programs: Text = shared_programs,
   network: Text = "layer eye 3x1 gate\nlayer out 1x1 gate\neye[x,y] out[0,0] 60 2",
   stimulus: Text = "ticks 7\nbox eye 2x1 at -1,0 move 1,0",
+}
+
+pub fn files_of(experiment: Experiment) -> Files {
+  Files {
+    programs: experiment.design.programs_text(),
+    network: experiment.design.network_text(),
+    stimulus: experiment.stimulus_text(),
+  }
 }
 
 pub fn Files.by_name(self) -> [(Str, [u8]); 3] {
