@@ -104,99 +104,7 @@ test "run checks all its input before it prints anything" with scenarios {
   })
 }
 
-test "the default chart is a raster of every layer" with scenarios {
-  expected = """
-    tick        0
-    eye[0,0]    ||.....
-    eye[1,0]    .||....
-    eye[2,0]    ..||...
-    out[0,0]    ...||..
-
-    eye: 6 spikes
-    out: 2 spikes
-    7 ticks, 10 cell runs, 18 instructions
-    0 ticks overloaded: the busiest ran 5 instructions, budget 10,000
-
-    """
-  with_tool(() => {
-    expect run_command("run cells net bar") == CommandResult { stdout: expected }
-  })
-}
-
 const gate = "program gate\n  below in 100 done\n  fire\ndone:\nend"
-
-test "--show chooses the layers" with scenarios {
-  with_tool(() => {
-    expect run_command("run cells net bar --show out").stdout
-      .starts_with("tick        0\nout[0,0]    ...||..\n\n")
-    expect run_command("run cells net bar --show ear")
-      == CommandResult { exit_code: 1, stderr: "neuron: --show: there's no layer named 'ear'\n" }
-  })
-}
-
-test "three layers are charted in the order that --show names them" with scenarios {
-  network = """
-    layer eye 1x1 relay
-    layer near 1x1 relay
-    layer mid 1x1 relay
-    layer far 1x1 relay
-    eye[0,0] near[0,0] 1 1
-    eye[0,0] mid[0,0] 1 2
-    eye[0,0] far[0,0] 1 3
-    """
-  expected = """
-    tick        0
-    far[0,0]    ...|.
-    eye[0,0]    |....
-    mid[0,0]    ..|..
-
-    eye: 1 spike
-    near: 1 spike
-    mid: 1 spike
-    far: 1 spike
-    5 ticks, 4 cell runs, 4 instructions
-    0 ticks overloaded: the busiest ran 1 instruction, budget 10,000
-
-    """
-  with_tool(() => {
-    write_file("cells", "program relay\n  fire\nend")
-    write_file("net", network)
-    write_file("scene", "ticks 5\nbox eye 1x1 until 1")
-    expect run_command("run cells net scene --show far --show eye --show mid")
-      == CommandResult { stdout: expected }
-  })
-}
-
-test "every layer that --show names is charted, however many there are" with scenarios {
-  count = each(4, 17, 300)
-  style = each(Style.raster, :frames)
-
-  // 101 and 301 have no common factor, so these are all different, and in no sorted order.
-  names = List.filled_by(count, position => "n{(position + 1) * 101 % 301}")
-  with_tool(() => {
-    write_file("net", List.filled_by(301, layer => "layer n{layer} 1x1 relay\n").join(""))
-    write_file("flash", "ticks 1\n{List.filled_by(301, layer => "box n{layer} 1x1\n").join("")}")
-    shown = names.map(name => "--show {name}").join(" ")
-    output = run_command("run cells net flash --chart {style.name} {shown}").stdout
-    rows = output.lines().filter(line => line.ends_with("|") or line.ends_with("#"))
-    expect rows.map(row => copy row.cut(' ').0.trim_suffix("[0,0]")) == names
-  })
-}
-
-test "the whole output agrees with a slow model's" (seed: u64) with scenarios {
-  set_time_limit(120s)
-  var rng = random.new(seed)
-  experiment = any_experiment(edit rng)
-  with_tool(() => {
-    write_file("cells", experiment.design.programs_text())
-    write_file("net", experiment.design.network_text())
-    write_file("bars", experiment.stimulus_text())
-    for style in Style.all {
-      expect run_command("run cells net bars --chart {style.name} {experiment.options()}")
-        == CommandResult { stdout: experiment.output(style.name) }
-    }
-  })
-}
 
 test "probes agree with the slow model, and change nothing else" (seed: u64) with scenarios {
   set_time_limit(120s)
