@@ -47,3 +47,15 @@ pub fn printed(output: Str) -> CommandResult { CommandResult { stdout: output } 
 pub fn refused(message: Str) -> CommandResult {
   CommandResult { exit_code: 1, stderr: "neuron: {message}\n" }
 }
+
+// The output without the probes' entries and their blank lines.
+pub fn without_entries(output: Str) -> Text {
+  var rest = "", is_in_entry = false
+  for line in output.lines() {
+    is_their_blank = is_in_entry and line == ""
+    is_in_entry = line.starts_with("probe ") or (is_in_entry and line.starts_with("  "))
+    if not (is_in_entry or is_their_blank) { rest.add("{line}\n") }
+  }
+
+  rest
+}
