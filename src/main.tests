@@ -67,6 +67,17 @@ test "run checks all its input before it prints anything" {
   expect Files {}.run("--budget 0").exit_code == 2
 }
 
+test "a mistake in the network is found before one in the stimulus, however its lines end" {
+  network = "layer eye 3x1 relay\r\n# No row wraps round.\r\r\neye[x+3,y] eye[x,y] 1 1\r"
+  expect Files { network, stimulus: "ticks 1\nbox ear 1x1\n" }.run()
+    == refused("net:4: this connects nothing: an end is always outside its layer")
+}
+
+test "the layers to show are looked up before the cells to probe" {
+  expect Files {}.run("--probe eye[9,0] --show ear")
+    == refused("--show: there's no layer named 'ear'")
+}
+
 test "a line of no known kind is offered all four" {
   line = each("Set eye[0,0] v 1", "box eye", "disc eye", "ticks", "ticks 1 2")
   forms = "'ticks N', 'box LAYER WIDTHxHEIGHT', 'disc LAYER DIAMETER' or 'set CELL REGISTER VALUE'"

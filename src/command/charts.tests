@@ -57,6 +57,37 @@ test "three layers are charted in the order that --show names them" {
   expect files.run("--show far --show eye --show mid") == printed(expected)
 }
 
+test "a layer that's named twice is charted twice, and one that isn't shown still costs" {
+  network = """
+    layer eye 3x1 relay
+    layer out 2x1 relay
+    layer far 1x1 relay
+    eye[x+1,y] out[x,y] 1 1
+    out[x,y] far[0,0] 1 1
+    """
+  stimulus = "ticks 4\nbox eye 1x1 move 1,0"
+  expected = """
+    tick  0    1    2!   3!
+    out   ..   ..   #.   .#
+
+    eye   #..  .#.  ..#  ...
+
+    out   ..   ..   #.   .#
+
+    tick 2 overloaded: 2 instructions, budget 1
+    tick 3 overloaded: 2 instructions, budget 1
+
+    eye: 3 spikes
+    out: 2 spikes
+    far: 1 spike
+    4 ticks, 6 cell runs, 6 instructions
+    2 ticks overloaded: the busiest ran 2 instructions, budget 1
+
+    """
+  options = "--chart frames --budget 1 --show out --show eye --show out"
+  expect Files { network, stimulus }.run(options) == printed(expected)
+}
+
 test "every layer that --show names is charted, however many there are" {
   count = each(4, 17, 300)
   style = each(Style.raster, :frames)

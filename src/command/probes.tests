@@ -183,6 +183,84 @@ test "every spike that arrives inside the window has a line, in order" {
   expect Files { network, stimulus }.run(options) == printed(expected)
 }
 
+test "a cell that fires twice spikes once, and spikes that add up to 0 still run a cell" {
+  programs = """
+    program twice
+      fire
+      fire
+    end
+    """
+  network = """
+    layer eye 1x1 twice
+    layer out 1x1 twice
+    eye[0,0] out[0,0] 5 2
+    eye[0,0] out[0,0] -5 2
+    """
+  stimulus = """
+    ticks 5
+    box eye 1x1 until 1
+    box eye 1x1 from 3 until 4 weight 0
+    """
+  expected = """
+    tick        0
+    eye[0,0]    |..|.
+    out[0,0]    ..|..
+
+    probe out[0,0] tick 2 fired: v 0 a 0 b 0 c 0
+      -5 from eye[0,0] on tick 0
+      5 from eye[0,0] on tick 0
+      in 0
+
+    eye: 2 spikes
+    out: 1 spike
+    5 ticks, 3 cell runs, 6 instructions
+    0 ticks overloaded: the busiest ran 2 instructions, budget 10,000
+
+    """
+  options = "--probe out[0,0]"
+  expect Files { programs, network, stimulus }.run(options) == printed(expected)
+}
+
+test "a cell has its own x and y in any layer, in the chart and as a sender" {
+  network = """
+    layer spare 2x2 relay
+    layer retina 4x3 relay
+    layer edge 3x2 relay
+    retina[x+1,y+1] edge[x,y] 7 1
+    retina[x,2] edge[2,1] -3 1
+    """
+  stimulus = """
+    ticks 2
+    disc retina 4 at 1,1 until 1
+    disc edge 3 at 2,1 from 1 weight 20
+    """
+  expected = """
+    tick        0
+    edge[1,0]   .|
+    edge[2,0]   .|
+    edge[0,1]   .|
+    edge[1,1]   .|
+    edge[2,1]   .|
+
+    probe edge[2,1] tick 1 fired: v 0 a 0 b 0 c 0
+      20 from stimulus line 3
+      -3 from retina[1,2] on tick 0
+      -3 from retina[2,2] on tick 0
+      -3 from retina[3,2] on tick 0
+      7 from retina[3,2] on tick 0
+      in 18
+
+    spare: 0 spikes
+    retina: 5 spikes
+    edge: 5 spikes
+    2 ticks, 10 cell runs, 10 instructions
+    0 ticks overloaded: the busiest ran 5 instructions, budget 10,000
+
+    """
+  options = "--show edge --probe edge[2,1]"
+  expect Files { network, stimulus }.run(options) == printed(expected)
+}
+
 test "a probe picks its own spikes out of many shapes" {
   stimulus = """
     ticks 2
@@ -321,6 +399,36 @@ test "entries follow frames, and a window can end after the run" {
     """
   options = "--budget 2 --chart frames --probe sum[0,0] --probe eye[0,0] --probe-until 1000"
   expect Files { network, stimulus }.run(options) == printed(expected)
+}
+
+test "a window that opens late in a quiet spell shows all the decay so far" {
+  programs = """
+    program slow
+      decay v 1
+      leak a 3
+      add v in
+      add a in
+    end
+    """
+  network = "layer cell 1x1 slow"
+  stimulus = """
+    ticks 202
+    box cell 1x1 until 1 weight -250
+    box cell 1x1 from 200 until 201 weight 0
+    """
+  expected = """
+    probe cell[0,0] tick 199 quiet: v -51 a 0 b 0 c 0
+    probe cell[0,0] tick 200 ran: v -50 a 0 b 0 c 0
+      0 from stimulus line 3
+      in 0
+    probe cell[0,0] tick 201 quiet: v -49 a 0 b 0 c 0
+    cell: 0 spikes
+    202 ticks, 2 cell runs, 8 instructions
+    0 ticks overloaded: the busiest ran 4 instructions, budget 10,000
+
+    """
+  options = "--chart off --probe cell[0,0] --probe-from 199"
+  expect Files { programs, network, stimulus }.run(options) == printed(expected)
 }
 
 test "a window that starts after the run has no entries" {

@@ -118,3 +118,9 @@ test "a word of a bytes line can hold several bytes" {
     """
   expect list_programs(programs) == printed(expected)
 }
+
+test "a late decay is reported at its own line, and no program is listed" {
+  programs = "program early\n  fire\nend\nprogram late\n  add v in\n\n  decay v 32\n  fire\nend\n"
+  expect list_programs(programs)
+    == refused("cells:7: decay and leak have to come before all other instructions")
+}

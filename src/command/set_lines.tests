@@ -6,7 +6,7 @@ import ./harness { Files, files_of, printed, without_entries }
 
 with scenarios
 
-const network = """
+const tunable = """
   layer eye  3x1 relay
   layer edge 3x1 picky
   layer sum  1x1 counter
@@ -36,7 +36,7 @@ test "set lines give cells their own thresholds" {
 
     """
   options = "--show edge"
-  expect Files { network, stimulus }.run(options) == printed(expected)
+  expect Files { network: tunable, stimulus }.run(options) == printed(expected)
 }
 
 test "a program reads the value that's set on its tick" {
@@ -71,7 +71,7 @@ test "a program reads the value that's set on its tick" {
 
     """
   options = "--chart off --probe sum[0,0] --steps"
-  expect Files { network, stimulus }.run(options) == printed(expected)
+  expect Files { network: tunable, stimulus }.run(options) == printed(expected)
 }
 
 test "a quiet cell has an entry when a set changes it, and costs nothing" {
@@ -98,7 +98,52 @@ test "a quiet cell has an entry when a set changes it, and costs nothing" {
 
     """
   options = "--chart off --budget 1 --probe sum[0,0]"
-  expect Files { network, stimulus }.run(options) == printed(expected)
+  expect Files { network: tunable, stimulus }.run(options) == printed(expected)
+}
+
+test "a register that's set skips that tick's decay, and the others don't" {
+  programs = """
+    program two
+      decay v 128
+      leak a 10
+      add v in
+      add a in
+    end
+    """
+  network = "layer cell 1x1 two"
+  stimulus = """
+    ticks 6
+    box cell 1x1 until 1 weight 80
+    set cell[0,0] v 200 on 2
+    set cell[0,0] a -25 on 4
+    box cell 1x1 from 4 until 5 weight 1
+    """
+  expected = """
+    probe cell[0,0] tick 0 ran: v 80 a 80 b 0 c 0
+      80 from stimulus line 2
+      in 80
+      0 decay v 128: v 0
+      1 leak a 10: a 0
+      2 add v in: v 80
+      3 add a in: a 80
+    probe cell[0,0] tick 1 quiet: v 40 a 70 b 0 c 0
+    probe cell[0,0] tick 2 quiet: v 200 a 60 b 0 c 0
+    probe cell[0,0] tick 3 quiet: v 100 a 50 b 0 c 0
+    probe cell[0,0] tick 4 ran: v 51 a -24 b 0 c 0
+      1 from stimulus line 5
+      in 1
+      0 decay v 128: v 50
+      1 leak a 10: a -25
+      2 add v in: v 51
+      3 add a in: a -24
+    probe cell[0,0] tick 5 quiet: v 25 a -14 b 0 c 0
+    cell: 0 spikes
+    6 ticks, 2 cell runs, 8 instructions
+    0 ticks overloaded: the busiest ran 4 instructions, budget 10,000
+
+    """
+  options = "--chart off --probe cell[0,0] --steps"
+  expect Files { programs, network, stimulus }.run(options) == printed(expected)
 }
 
 test "a set before the probes' window is kept" {
@@ -121,7 +166,7 @@ test "a set before the probes' window is kept" {
 
     """
   options = "--chart off --probe sum[0,0] --probe-from 3"
-  expect Files { network, stimulus }.run(options) == printed(expected)
+  expect Files { network: tunable, stimulus }.run(options) == printed(expected)
 }
 
 test "a mistake in a set line is reported at its line" {
@@ -134,7 +179,7 @@ test "a mistake in a set line is reported at its line" {
     ("ticks 5\nset edge[2,0] b 10\nset edge[3,0] b 10", 3),
     ("ticks 5\nset sum[0,0] v 32768", 2),
   )
-  outcome = Files { network, stimulus }.run()
+  outcome = Files { network: tunable, stimulus }.run()
   expect outcome.exit_code == 1 and outcome.stdout == ""
   expect outcome.stderr.starts_with("neuron: scene:{line}: ")
 }
