@@ -1,4 +1,5 @@
 // Draws the spikes of a page of ticks.
+import ./names { name_in_layer }
 import ./network { CellId, Layer }
 import ./processor { Activity }
 
@@ -21,7 +22,8 @@ const frame_columns = 88
 pub fn Chart.new(style: Style, take layers: List<Layer>, budget: Int) -> Chart {
   var margin = if style == :raster { "overloaded".size } else { "tick".size }, widest_layer = 0
   for layer in layers {
-    label = if style == :raster { layer.cell_name(layer.size() - 1) } else { layer.name }
+    last_cell = layer.cell_at(layer.width - 1, layer.height - 1)
+    label = if style == :raster { name_in_layer(last_cell, layer) } else { layer.name }
     margin = max(margin, label.size)
     widest_layer = max(widest_layer, layer.width)
   }
@@ -54,8 +56,8 @@ pub fn Chart.draw<E>(self, page: [Activity], write: fn([u8]) fails E) {
   write("\n")
 }
 
-// A spike. `cell` counts from the first one in its layer.
-type Mark { cell: u32, column: u8 }
+// A spike, in the column of its tick.
+type Mark { cell: CellId, column: u8 }
 
 // The keys are positions in `layers`. A layer that didn't fire has no entry.
 fn Chart.spikes_by_layer(self, page: [Activity]) -> Map<Size, List<Mark>> {
@@ -71,9 +73,8 @@ fn Chart.spikes_by_layer(self, page: [Activity]) -> Map<Size, List<Mark>> {
       }
 
       for position in positions {
-        first = @layers[position].first
         edit marks = spikes.get_or_insert(position, [])
-        for cell in rest[..run] { marks.push(Mark { cell: cell - first, column: u8(column) }) }
+        for cell in rest[..run] { marks.push(Mark { cell, column: u8(column) }) }
       }
 
       rest = rest[run..]
@@ -100,7 +101,7 @@ fn Chart.draw_raster<E>(self, page: [Activity], write: fn([u8]) fails E) {
     for row in spikes.chunks_by(spike => spike.cell) {
       var marks = List.filled(page.size, u8('.'))
       for spike in row { marks[spike.column] = '|' }
-      write(@labeled(@layers[position].cell_name(row[0].cell), marks.utf8_lossy()))
+      write(@labeled(name_in_layer(row[0].cell, @layers[position]), marks.utf8_lossy()))
     }
   }
 
@@ -127,7 +128,7 @@ fn Chart.draw_frames<E>(self, page: [Activity], write: fn([u8]) fails E) {
     if position > 0 { write("\n") }
     var pictures = List.filled(page.size, List.filled(layer.size(), u8('.')))
     if by_layer.get(position) is some(spikes) {
-      for spike in spikes { pictures[spike.column][spike.cell] = '#' }
+      for spike in spikes { pictures[spike.column][spike.cell - layer.first] = '#' }
     }
 
     for y in 0..layer.height {

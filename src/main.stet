@@ -3,9 +3,9 @@ import cli
 import io
 import system
 import ./assembler { assemble }
-import ./cell_name { CellName, read_cell_name }
 import ./chart { Chart, Style }
 import ./listing { listing }
+import ./names { CellName, find_cell, find_layer, read_cell_name }
 import ./network { Layer, Network }
 import ./probe { Probes, Settings }
 import ./report
@@ -70,8 +70,10 @@ fn run(
     options.show.is_empty() or are_named(layers, options.show)
   }
 
-  probed = options.probe.map(text => read_cell_name(text)
-    else fail BadOption { message: "--probe: expected a cell such as eye[3,0], not '{text}'" })
+  probed = options.probe.map(text => read_cell_name(text) catch bad {
+    fail BadOption { message: "--probe: {bad.reason}" }
+  })
+
   programs = parse_file(programs_file, assemble)
   network = parse_file(network_file, text => read_network(text, programs))
   stimulus = parse_file(stimulus_file, text => read_stimulus(text, network))
@@ -91,16 +93,18 @@ spec fn are_named(layers: [Layer], names: [Text]) -> Bool {
 fn shown_layers(network: Network, names: [Text]) -> List<Layer> {
   if names.is_empty() { return network.layers }
   names.map(name => {
-    index = network.find_layer(name)
-      else fail BadInput { message: "--show: there's no layer named '{name}'" }
+    index = find_layer(name, network) catch bad {
+      fail BadInput { message: "--show: {bad.reason}" }
+    }
+
     network.layers[index]
   })
 }
 
 fn probes_for(network: Network, names: [CellName], options: RunOptions) -> Probes? {
   if names.is_empty() { return none }
-  cells = names.map(name => name.find(network) catch missing {
-    fail BadInput { message: "--probe '{name.text}': {missing.reason}" }
+  cells = names.map(name => find_cell(name, network) catch bad {
+    fail BadInput { message: "--probe '{name.text}': {bad.reason}" }
   })
 
   from = options.probe_from else 0

@@ -35,9 +35,6 @@ pub fn Layer.place_of(self, cell: CellId) -> (Int, Int) {
   ((cell - @first) % @width, (cell - @first) / @width)
 }
 
-// `index` counts from the layer's first cell.
-pub fn Layer.cell_name(self, index: Int) -> Text { "{@name}[{index % @width},{index / @width}]" }
-
 // The values that one coordinate takes in a row of the table. `step` is 0 if it's fixed.
 pub data Series { start: Int, step: Int }
 
@@ -253,7 +250,7 @@ fn place_connections(
 
 pub fn Network.cell_count(self) -> Size { @starts.size - 1 }
 
-pub fn Network.find_layer(self, name: Str) -> Size? { @layer_by_name.get(name) }
+pub fn Network.layer_named(self, name: Str) -> Size? { @layer_by_name.get(name) }
 
 // The position of the layer that a cell is in.
 pub fn Network.layer_of(self, cell: CellId) -> Size {

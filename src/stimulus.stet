@@ -1,8 +1,8 @@
 // Shapes that move over the layers. On each tick, a shape sends one spike to each cell it covers.
 // A stimulus can also set a cell's register.
-import ./cell_name { read_cell_name }
 import ./instruction { KeptRegister, register_named }
 import ./level { Level, Tick, max_level, min_level }
+import ./names { find_cell, find_layer, read_cell_name }
 import ./network { CellId, Layer, Network, max_cells }
 import ./source { Line, Mistake, each_line }
 
@@ -98,9 +98,8 @@ fn read_preset(line: Line, network: Network) -> Preset {
 }
 
 fn read_cell(line: Line, word: Str, network: Network) -> CellId {
-  name =
-    read_cell_name(word) else fail line.mistake("expected a cell such as eye[3,0], not '{word}'")
-  name.find(network) catch missing { fail line.mistake("'{word}': {missing.reason}") }
+  name = read_cell_name(word) catch bad { fail line.mistake(bad.reason) }
+  find_cell(name, network) catch bad { fail line.mistake("'{word}': {bad.reason}") }
 }
 
 fn read_register(line: Line, word: Str) -> KeptRegister {
@@ -109,8 +108,7 @@ fn read_register(line: Line, word: Str) -> KeptRegister {
 }
 
 fn read_shape(line: Line, outline: Outline, network: Network) -> Visit {
-  name = line.words[1]
-  layer = network.find_layer(name) else fail line.mistake("there's no layer named '{name}'")
+  layer = find_layer(line.words[1], network) catch bad { fail line.mistake(bad.reason) }
   var shape = Shape { line: line.number, layer, outline }, given = Set<Text>()
   for setting in line.words[3..].chunks(2) {
     [key, value] = setting else fail line.mistake("'{setting[0]}' has no value after it")

@@ -2,7 +2,8 @@
 import ./instruction { Instruction }
 import ./level { clamped }
 import ./listing { describe }
-import ./network { CellId, Network }
+import ./names { name_in_network }
+import ./network { Network }
 import ./probe { Entry }
 import ./program { Step }
 
@@ -13,12 +14,13 @@ pub fn write_entry<E>(entry: Entry, network: Network, write: fn([u8]) fails E) {
   }
 
   [v, a, b, c] = entry.registers
-  write("probe {name_of(entry.cell, network)} tick {entry.tick} {state}: v {v} a {a} b {b} c {c}\n")
+  name = name_in_network(entry.cell, network)
+  write("probe {name} tick {entry.tick} {state}: v {v} a {a} b {b} c {c}\n")
 
   run = entry.run else return
   for touch in run.touches { write("  {touch.weight} from stimulus line {touch.line}\n") }
   for spike in run.spikes {
-    write("  {spike.weight} from {name_of(spike.sender, network)} on tick {spike.sent}\n")
+    write("  {spike.weight} from {name_in_network(spike.sender, network)} on tick {spike.sent}\n")
   }
 
   write("  in {stored(run.input)}\n")
@@ -34,11 +36,6 @@ fn step_line(step: Step, instruction: Instruction) -> Text {
   }
 
   "  {step.position} {describe(instruction, step.position)}{outcome}\n"
-}
-
-fn name_of(cell: CellId, network: Network) -> Text {
-  layer = network.layers[network.layer_of(cell)]
-  layer.cell_name(cell - layer.first)
 }
 
 // What a register holds when it's given this value.

@@ -1,5 +1,6 @@
 // Reads a network file, which has the layers and the table of connections.
 import ./level { Level, max_level, min_level }
+import ./names { split_cell_name }
 import ./network {
   Axis, CellId, Delay, Layer, Network, Projection, Series, max_cells, max_connections,
 }
@@ -82,7 +83,7 @@ spec fn Coordinate.at(self, value: Int) -> Int {
 
 fn Plan.read_end(self, line: Line, word: Str) -> End {
   (name, x, y) =
-    split_end(word) else fail line.mistake("expected cells such as eye[x+1,y], not '{word}'")
+    split_cell_name(word) else fail line.mistake("expected cells such as eye[x+1,y], not '{word}'")
   layer = @layer_by_name.get(name)
     else fail line.mistake("there's no layer named '{name}' above this line")
   End {
@@ -90,12 +91,6 @@ fn Plan.read_end(self, line: Line, word: Str) -> End {
     x: read_coordinate(line, x, "x", @layers[layer].width),
     y: read_coordinate(line, y, "y", @layers[layer].height),
   }
-}
-
-pub fn split_end(word: Str) -> (Str, Str, Str)? {
-  (name, rest) = (try word.strip_suffix("]")).cut('[')
-  (x, y) = (try rest).cut(',')
-  (name, x, try y)
 }
 
 fn read_coordinate(line: Line, word: Str, variable: Str, extent: Int) -> Coordinate {
