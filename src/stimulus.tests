@@ -1,4 +1,5 @@
 import ./fixtures { network_of }
+import ./outline { Length }
 
 fn eye(size: Str) -> Network { network_of("layer eye {size} idle") }
 
