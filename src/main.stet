@@ -10,7 +10,7 @@ import ./network { Layer, Network }
 import ./probe { Probes, Settings }
 import ./report
 import ./source { Mistake, text_of }
-import ./stimulus { read_stimulus }
+import ./stimulus_file { read_stimulus }
 import ./wiring { read_network }
 
 // Emulates a processor that runs a short program for each spiking cell.

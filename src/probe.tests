@@ -1,5 +1,5 @@
 import ./fixtures { network_of }
-import ./stimulus { read_stimulus }
+import ./stimulus_file { read_stimulus }
 
 fn entries_of(network_text: Str, stimulus_text: Str, cells: [CellId]) -> List<Entry> {
   network = network_of(network_text)

@@ -4,6 +4,7 @@ import ./chart { Chart }
 import ./network { Network }
 import ./probe { Probes }
 import ./processor { Activity, Processor }
+import ./set_queue { SetQueue }
 import ./stimulus { Stimulus }
 import ./transcript { write_entry }
 
@@ -104,7 +105,10 @@ inline fn run_page(
       network.layers,
       (cell, weight) => processor.stimulate(cell, weight),
     )
-    if stimulus.has_preset(processor.now) { set_registers(edit processor, edit stimulus) }
+    if stimulus.set_lines.has_due(processor.now) {
+      set_registers(edit processor, edit stimulus.set_lines)
+    }
+
     if edit probes is some(watching) { watching.watch(processor, stimulus) }
     page.push(processor.step())
   }
@@ -112,9 +116,9 @@ inline fn run_page(
   page
 }
 
-fn set_registers(edit processor: Processor, edit stimulus: Stimulus) {
-  while stimulus.next_preset(processor.now) is some(preset) {
-    processor.set(preset.cell, preset.register, preset.value)
+fn set_registers(edit processor: Processor, edit set_lines: SetQueue) {
+  while set_lines.pop_due(processor.now) is some(line) {
+    processor.set(line.cell, line.register, line.value)
   }
 }
 

@@ -1,7 +1,7 @@
 import ./fixtures { network_of }
 import ./chart { Style }
 import ./probe { Settings }
-import ./stimulus { read_stimulus }
+import ./stimulus_file { read_stimulus }
 
 fn output_of(network: Network, stimulus: Str, chart: Chart) -> Text {
   var output = List<u8>()
