@@ -7,7 +7,7 @@ type Offset = Int where -max_cells <= it <= max_cells
 type Period = Tick where it >= 1
 
 // `at` is the top left corner on the tick `from`. The shape moves by `move` once every `period`
-// ticks, and has gone on the tick `until`.
+// ticks, and has gone on the tick `until`, if it has one.
 pub data Shape {
   line: Int,
   layer: Size,
@@ -16,7 +16,7 @@ pub data Shape {
   move: (Offset, Offset) = (0, 0),
   period: Period = 1,
   from: Tick = 0,
-  until: Tick = Tick.max_value(),
+  until: Tick? = none,
   weight: Level = 100,
 }
 
@@ -30,15 +30,21 @@ pub fn Shape.visit_to(self, layer: Layer) -> Visit {
   claim every tick: Tick {
     moves = (tick - @from) / @period
     (result.arrives <= tick < result.leaves)
-      == (@from <= tick < @until
+      == (@from <= tick
+        and not (@until is some(until) and until <= tick)
         and -@outline.width() < @at.0 + moves * @move.0 < layer.width
         and -@outline.height() < @at.1 + moves * @move.1 < layer.height)
   }
 
   x = @ticks_inside(@at.0, @move.0, @outline.width(), layer.width)
   y = @ticks_inside(@at.1, @move.1, @outline.height(), layer.height)
-  Visit { shape: self, arrives: max(max(x.0, y.0), @from), leaves: min(min(x.1, y.1), @until) }
+  var leaves = min(x.1, y.1)
+  if @until is some(until) { leaves = min(leaves, until) }
+  Visit { shape: self, arrives: max(max(x.0, y.0), @from), leaves }
 }
+
+// One past the last tick.
+const end_of_clock = Int(Tick.max_value()) + 1
 
 // The first tick on which the shape overlaps its layer along one axis, and one past the last.
 fn Shape.ticks_inside(
@@ -48,12 +54,12 @@ fn Shape.ticks_inside(
   length: Length,
   extent: Length,
 ) -> (Int, Int) {
-  claim every tick in Int(@from)..@until {
+  claim every tick in Int(@from)..end_of_clock {
     (result.0 <= tick < result.1) == (-length < start + (tick - @from) / @period * step < extent)
   }
 
   if step == 0 {
-    return if -length < start < extent { (@from, @until) } else { (0, 0) }
+    return if -length < start < extent { (@from, end_of_clock) } else { (0, 0) }
   }
 
   // How far its leading edge starts past the side of the layer that it comes in by.

@@ -88,7 +88,7 @@ fn read_shape(line: Line, outline: Outline, network: Network) -> Visit {
     }
   }
 
-  if given.has("until") and shape.until <= shape.from {
+  if shape.until is some(until) and until <= shape.from {
     fail line.mistake("'until' has to be later than 'from'")
   }
 
