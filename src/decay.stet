@@ -55,7 +55,7 @@ pub fn Decayer.after(edit self, decay: Decay, level: Level, ticks: Tick) -> Leve
 
   match decay {
     :exponential(rate) if rate > 0 and ticks >= short_leap => @in_leaps(rate, level, ticks)
-    :exponential(rate) => in_steps(rate, level, ticks)
+    :exponential(rate) => in_single_ticks(rate, level, ticks)
     :linear(loss) => after_linear(loss, level, ticks)
   }
 }
@@ -75,7 +75,7 @@ fn Decayer.in_leaps(edit self, rate: Rate, level: Level, ticks: Tick) -> Level {
     }
   }
 
-  in_steps(rate, left, to_go)
+  in_single_ticks(rate, left, to_go)
 }
 
 // `ends` has a place for each level, from the lowest. It's filled in as they're asked for.
@@ -92,12 +92,12 @@ fn Leap.from(edit self, level: Level) -> Level {
   index = Int(level) - min_level
   @ends.grow_to(1 << 16, none)
   if @ends[index] is some(end) { return end }
-  end = in_steps(@rate, level, @ticks)
+  end = in_single_ticks(@rate, level, @ticks)
   @ends[index] = end
   end
 }
 
-fn in_steps(rate: Rate, level: Level, ticks: Tick) -> Level {
+fn in_single_ticks(rate: Rate, level: Level, ticks: Tick) -> Level {
   claim result == tick_by_tick(:exponential(rate), level, ticks)
 
   var left = level

@@ -9,7 +9,7 @@ const max_shift = 2
 const register_names: List<Text> = ["v", "a", "b", "c", "in"]
 
 // The operand is the register `source` if there is one, and otherwise `number`.
-type Step { op: Text, register: Int, source: Int? = none, number: Int, goto: Int = 0 }
+type Instruction { op: Text, register: Int, source: Int? = none, number: Int, goto: Int = 0 }
 
 // The variable plus `offset`, or just `offset`.
 type Coordinate { varies: Bool, offset: Int }
@@ -23,7 +23,7 @@ pub data Place { layer: Int, x: Int, y: Int }
 
 // Each layer has a program of its own. A cell's number is its position in `places`.
 pub type Design {
-  programs: List<List<Step>>,
+  programs: List<List<Instruction>>,
   pub grids: List<Grid>,
   pub places: List<Place>,
   rows: List<Row>,
@@ -37,28 +37,28 @@ pub fn any_level(edit rng: Rng) -> Int {
   rng.below(2 * limit) - limit
 }
 
-fn any_program(edit rng: Rng) -> List<Step> {
-  var steps = List<Step>()
+fn any_program(edit rng: Rng) -> List<Instruction> {
+  var code = List<Instruction>()
   for register in 0..4 {
     if rng.chance(0.3) { continue }
     number = pick(edit rng, [0, 1, 2, 9, 50, 128, 255, 256])
-    steps.push(Step { op: pick(edit rng, ["decay", "leak"]), register, number })
+    code.push(Instruction { op: pick(edit rng, ["decay", "leak"]), register, number })
   }
 
-  steps.push(Step { op: "add", register: rng.below(4), source: 4, number: 0 })
+  code.push(Instruction { op: "add", register: rng.below(4), source: 4, number: 0 })
   ops = "halt jump fire fire set add add sub scale min max below below atleast".words().list()
-  size = steps.size + rng.below(10)
-  while steps.size < size {
-    steps.push(Step {
+  size = code.size + rng.below(10)
+  while code.size < size {
+    code.push(Instruction {
       op: pick(edit rng, ops),
       register: rng.below(5),
       source: if rng.chance(0.5) { rng.below(5) } else { none },
       number: any_level(edit rng),
-      goto: steps.size + 1 + rng.below(size - steps.size),
+      goto: code.size + 1 + rng.below(size - code.size),
     })
   }
 
-  steps
+  code
 }
 
 pub fn any_design(edit rng: Rng, delays: [Int]) -> Design {
@@ -118,16 +118,16 @@ fn End.at(self, x: Int, y: Int) -> Place {
 
 pub fn Design.programs_text(self) -> Text {
   var text = ""
-  for index, steps in @programs {
+  for index, code in @programs {
     text.add("program p{index}\n")
-    for position, step in steps { text.add("at{position}: {step.source_text()}\n") }
-    text.add("at{steps.size}:\nend\n")
+    for position, instruction in code { text.add("at{position}: {instruction.source_text()}\n") }
+    text.add("at{code.size}:\nend\n")
   }
 
   text
 }
 
-fn Step.source_text(self) -> Text {
+fn Instruction.source_text(self) -> Text {
   operand = if @source is some(source) { register_names[source] } else { "{@number}" }
   match @op {
     "halt" | "fire" => @op
@@ -181,14 +181,22 @@ pub data Expected {
 
 pub data Probing { cells: List<Int> = [], has_steps: Bool = false }
 
-pub fn Model.step(edit self, design: Design, tick: Int, probing: Probing = Probing {}) -> Expected {
+pub fn Model.run_tick(
+  edit self,
+  design: Design,
+  tick: Int,
+  probing: Probing = Probing {},
+) -> Expected {
   var expected = Expected {}
   due = @spikes.filter(spike => spike.due == tick)
   stores = @stores.filter(store => store.tick == tick)
   for cell, place in design.places {
-    steps = design.programs[place.layer]
+    code = design.programs[place.layer]
     before = @registers[cell]
-    for step in steps { step.decay_once(edit @registers[cell][step.register]) }
+    for instruction in code {
+      instruction.decay_once(edit @registers[cell][instruction.register])
+    }
+
     for store in stores {
       if store.cell == cell { @registers[cell][store.register] = store.value }
     }
@@ -203,21 +211,21 @@ pub fn Model.step(edit self, design: Design, tick: Int, probing: Probing = Probi
     }
 
     @registers[cell][4] = arrived.sum(spike => spike.weight).clamp(-32_768, 32_767)
-    executed = execute(steps, edit @registers[cell])
-    has_fired = executed.any(each => steps[each.position].op == "fire")
+    steps = execute(code, edit @registers[cell])
+    has_fired = steps.any(step => code[step.position].op == "fire")
     if probing.cells.has(cell) {
       var lines = List<Text>()
       lines.push(heading(place, tick, if has_fired { "fired" } else { "ran" }, @registers[cell]))
       lines.append(design.spike_lines(arrived))
       if probing.has_steps {
-        lines.append(executed.map(each => each.line(steps[each.position])))
+        lines.append(steps.map(step => step.line(code[step.position])))
       }
 
       expected.entries[cell] = lines
     }
 
     expected.ran.push(cell)
-    expected.instructions += executed.size
+    expected.instructions += steps.size
     if not has_fired { continue }
 
     expected.fired.push(cell)
@@ -239,7 +247,7 @@ pub fn Model.step(edit self, design: Design, tick: Int, probing: Probing = Probi
   expected
 }
 
-fn Step.decay_once(self, edit level: Int) {
+fn Instruction.decay_once(self, edit level: Int) {
   if @op == "decay" {
     level -= level.sign() * (level.abs() * @number).ceil_div(256)
   }
@@ -248,15 +256,15 @@ fn Step.decay_once(self, edit level: Int) {
 }
 
 // An instruction that ran.
-type Executed { position: Int, exact: Int, jumps: Bool }
+type Step { position: Int, exact: Int, jumps: Bool }
 
-fn execute(steps: [Step], edit registers: [Int; 5]) -> List<Executed> {
-  var executed = List<Executed>(), position = 0
-  while position < steps.size {
-    step = steps[position]
-    left = registers[step.register]
-    right = if step.source is some(source) { registers[source] } else { step.number }
-    exact = match step.op {
+fn execute(code: [Instruction], edit registers: [Int; 5]) -> List<Step> {
+  var steps = List<Step>(), position = 0
+  while position < code.size {
+    instruction = code[position]
+    left = registers[instruction.register]
+    right = if instruction.source is some(source) { registers[source] } else { instruction.number }
+    exact = match instruction.op {
       "set" => right
       "add" => left + right
       "sub" => left - right
@@ -266,14 +274,15 @@ fn execute(steps: [Step], edit registers: [Int; 5]) -> List<Executed> {
       else => left
     }
 
-    registers[step.register] = exact.clamp(-32_768, 32_767)
-    jumps = step.op == "jump" or step.op == if left < right { "below" } else { "atleast" }
-    executed.push(Executed { position, exact, jumps })
-    if step.op == "halt" { break }
-    position = if jumps { step.goto } else { position + 1 }
+    registers[instruction.register] = exact.clamp(-32_768, 32_767)
+    jumps = instruction.op == "jump"
+      or instruction.op == if left < right { "below" } else { "atleast" }
+    steps.push(Step { position, exact, jumps })
+    if instruction.op == "halt" { break }
+    position = if jumps { instruction.goto } else { position + 1 }
   }
 
-  executed
+  steps
 }
 
 pub fn Place.name(self) -> Text { "n{@layer}[{@x},{@y}]" }
@@ -304,14 +313,14 @@ fn Design.spike_lines(self, arrived: [Sent]) -> List<Text> {
   lines.sorted().map(line => line.1) + ["  in {value_text(arrived.sum(spike => spike.weight))}"]
 }
 
-fn Executed.line(self, step: Step) -> Text {
+fn Step.line(self, instruction: Instruction) -> Text {
   // `list` gives a jump's position where the source has its label.
-  start = "  {@position} {step.source_text().trim_suffix(" at{step.goto}")}"
-  match step.op {
+  start = "  {@position} {instruction.source_text().trim_suffix(" at{instruction.goto}")}"
+  match instruction.op {
     "halt" | "fire" => start
-    "jump" => "{start} -> {step.goto}"
-    "below" | "atleast" => "{start} -> {step.goto}: {if @jumps { "yes" } else { "no" }}"
-    else => "{start}: {register_names[step.register]} {value_text(@exact)}"
+    "jump" => "{start} -> {instruction.goto}"
+    "below" | "atleast" => "{start} -> {instruction.goto}: {if @jumps { "yes" } else { "no" }}"
+    else => "{start}: {register_names[instruction.register]} {value_text(@exact)}"
   }
 }
 

@@ -143,7 +143,7 @@ fn Experiment.play(self) -> List<Expected> {
       }
     }
 
-    ticks.push(slow.step(@design, tick, @probing))
+    ticks.push(slow.run_tick(@design, tick, @probing))
   }
 
   ticks

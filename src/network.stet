@@ -35,10 +35,10 @@ pub fn Layer.place_of(self, cell: CellId) -> (Int, Int) {
   ((cell - @first) % @width, (cell - @first) / @width)
 }
 
-// The values that one coordinate takes in a row of the table. `step` is 0 if it's fixed.
-pub data Series { start: Int, step: Int }
+// The values that one coordinate takes in a row of the table. `stride` is 0 if it's fixed.
+pub data Series { start: Int, stride: Int }
 
-pub fn Series.at(self, index: Int) -> Int { @start + @step * index }
+pub fn Series.at(self, index: Int) -> Int { @start + @stride * index }
 
 // The pairs of columns, or of rows, that a row of the table connects.
 pub data Axis { count: Size, source: Series, target: Series }
@@ -106,7 +106,7 @@ spec fn cell_number(
   column: Int,
 ) -> Int {
   layer = layers.get(index) else return -1
-  layer.first + (y.start + y.step * row) * layer.width + x.start + x.step * column
+  layer.first + (y.start + y.stride * row) * layer.width + x.start + x.stride * column
 }
 
 pub spec fn links_of(layers: [Layer], projections: [Projection]) -> [Link] {

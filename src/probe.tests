@@ -8,7 +8,7 @@ fn entries_of(network_text: Str, stimulus_text: Str, cells: [CellId]) -> List<En
   for tick in 0..stimulus.ticks {
     stimulus.play(tick, network.layers, (cell, weight) => processor.stimulate(cell, weight))
     probes.watch(processor, stimulus)
-    _ = processor.step()
+    _ = processor.run_tick()
   }
 
   probes.take_entries()
@@ -40,7 +40,7 @@ fn entries_when_set(values: [(Int, Level)], from: Int = 0) -> List<(Int, Int)> {
     }
 
     probes.watch(processor, stimulus)
-    _ = processor.step()
+    _ = processor.run_tick()
   }
 
   probes.take_entries().map(entry => (Int(entry.tick), Int(entry.registers[0])))

@@ -21,7 +21,7 @@ pub type Processor {
   inbox: Inbox,
   presets: Map<CellId, Registers> = Map(),  // All the registers of each cell that's being set.
   decayer: Decayer,
-  pub readonly now: Tick = 0,
+  pub readonly now: Tick = 0,            // The next tick to run.
   pub readonly spike_counts: List<Int>,  // How many spikes each layer has fired.
 }
   claim identical(@traffic.network, @network)
@@ -49,13 +49,13 @@ spec fn Cell.run_at(self, network: Network, tick: Int, input: Int) -> Run {
   run_of(@code(network), @registers_at(network, tick), input)
 }
 
-// Whether the next step sets any of a cell's registers.
+// Whether the next tick sets any of a cell's registers.
 pub fn Processor.sets(self, id: CellId) -> Bool {
   // Probes ask this on every tick, and even an empty Map is slow to search.
   not @presets.is_empty() and @presets.has(id)
 }
 
-// What a cell's registers hold on the next step, before any program runs.
+// What a cell's registers hold on the next tick, before any program runs.
 pub spec fn Processor.starts_with(self, id: Int) -> Registers {
   require 0 <= id < @cells.size
 
@@ -74,7 +74,7 @@ spec fn Cell.with_preset(self, preset: Registers?, now: Tick) -> Cell {
   if preset is some(registers) { Cell { ..self, registers, as_of: now } } else { self }
 }
 
-// Whether any spike reaches a cell on the next step, from outside or across a connection.
+// Whether any spike reaches a cell on the next tick, from outside or across a connection.
 pub spec fn Processor.wakes(self, id: Int) -> Bool {
   0 <= id < @inbox.sums.size
     and (@inbox.sums[id] is not none or is_any_due(@network, @traffic.history, id))
@@ -127,7 +127,7 @@ pub fn Processor.new(network: Network) -> Processor {
   }
 }
 
-// Sends a spike from outside, which arrives in the next `step`.
+// Sends a spike from outside, which arrives on the next tick.
 pub fn Processor.stimulate(edit self, cell: CellId, weight: Level) {
   // It only adds to that cell's exact sum, so the order of these calls can't matter.
   claim @wakes(cell) and @input(cell) == (old self).input(cell) + weight
@@ -142,7 +142,7 @@ pub fn Processor.stimulate(edit self, cell: CellId, weight: Level) {
   @inbox.add(cell, weight)
 }
 
-// Gives a register the value that it has in the next `step`, after that tick's decay.
+// Gives a register the value that it has on the next tick, after that tick's decay.
 pub fn Processor.set(edit self, id: CellId, register: KeptRegister, value: Level) {
   require id < @cells.size
 
@@ -172,7 +172,7 @@ pub fn Processor.set(edit self, id: CellId, register: KeptRegister, value: Level
   registers[Int(register)] = value
 }
 
-pub fn Processor.step(edit self) -> Activity {
+pub fn Processor.run_tick(edit self) -> Activity {
   spec start = old self
   claim result.tick == start.now and @now == start.now + 1
 
@@ -294,18 +294,18 @@ fn Processor.run_awake_cells(edit self) -> Activity {
   activity
 }
 
-// The rest lets a probe look at what the next `step` will do, without changing it.
+// The rest lets a probe look at what the next tick will do, without changing it.
 
 pub spec fn Processor.is_due(self, due: [Int], id: Int) -> Bool {
   are_due(due, @network, @traffic.history, id)
 }
 
-// What the last step left in a cell's registers. Before the first, they're as they were made.
+// What the last tick left in a cell's registers. Before the first, they're as they were made.
 pub spec fn Processor.held(self, id: Int, registers: Registers) -> Bool {
   0 <= id < @cells.size and registers == @cells[id].registers_at(@network, @now - 1)
 }
 
-// What the next step leaves in them if the cell stays quiet.
+// What the next tick leaves in them if the cell stays quiet.
 pub spec fn Processor.will_hold(self, id: Int, registers: Registers) -> Bool {
   0 <= id < @cells.size and registers == @starts_with(id)
 }
@@ -315,7 +315,7 @@ pub spec fn Processor.will_stay(self, id: Int) -> Bool {
   0 <= id < @cells.size and @held(id, @starts_with(id))
 }
 
-// The next step runs this cell with that result, and on that exact sum.
+// The next tick runs this cell with that result, and on that exact sum.
 pub spec fn Processor.will_run(self, id: Int, input: Int, kept: Registers, fired: Bool) -> Bool {
   @wakes(id)
     and input == @input(id)

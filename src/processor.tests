@@ -19,7 +19,7 @@ test "a spike crosses each connection once, after its delay" {
   var processor = Processor(network), seen = List<Text>()
   processor.stimulate(0, 1)
   for _ in 0..140_000 {
-    activity = processor.step()
+    activity = processor.run_tick()
     for cell in activity.fired.sorted() { seen.push("{cell} at {activity.tick}") }
   }
 
@@ -30,11 +30,11 @@ test "a spike crosses each connection once, after its delay" {
 test "quiet cells don't run" {
   network = network_of("layer n 100x100 relay")
   var processor = Processor(network)
-  expect processor.step() == Activity { tick: 0 }
+  expect processor.run_tick() == Activity { tick: 0 }
   processor.stimulate(42, 5)
   processor.stimulate(42, -5)
-  expect processor.step() == Activity { tick: 1, fired: [42], runs: 1, instructions: 1 }
-  expect processor.step() == Activity { tick: 2 }
+  expect processor.run_tick() == Activity { tick: 1, fired: [42], runs: 1, instructions: 1 }
+  expect processor.run_tick() == Activity { tick: 2 }
 }
 
 test "a cell catches up on all of a long quiet spell" {
@@ -43,12 +43,12 @@ test "a cell catches up on all of a long quiet spell" {
   spell = each(255, 256, 1000, 32_766, 65_537)
   processor.stimulate(0, 32_767)
   for _ in 0..spell {
-    _ = processor.step()
+    _ = processor.run_tick()
     fading = fading * 255 / 256
   }
 
   processor.stimulate(0, 0)
-  _ = processor.step()
+  _ = processor.run_tick()
   expect processor.cells[0].registers == [Level(max(32_767 - spell, 0)), Level(fading), 0, 0]
 }
 
@@ -56,7 +56,7 @@ test "setting a register doesn't run its cell" {
   network = network_of("layer n 1x1 relay")
   var processor = Processor(network)
   processor.set(0, :b, 7)
-  expect processor.step() == Activity { tick: 0 }
+  expect processor.run_tick() == Activity { tick: 0 }
   expect processor.cells[0].registers == [0, 0, 7, 0]
 }
 
@@ -68,7 +68,7 @@ test "a register that's set decays from the next tick, and the others don't miss
   for tick in 0..=20 + later {
     if tick == 20 { processor.set(0, :v, 500) }
     if tick == 20 + later { processor.stimulate(0, 0) }
-    _ = processor.step()
+    _ = processor.run_tick()
   }
 
   // Below 256, `decay a 1` takes 1 on each tick.
@@ -81,7 +81,7 @@ test "spikes are summed before they're clamped, in any order" {
   first = each(0..4)
   var processor = Processor(network)
   for i in 0..4 { processor.stimulate(0, weights[(first + i) % 4]) }
-  expect processor.step().fired == [0]
+  expect processor.run_tick().fired == [0]
 }
 
 test "agrees with a model that decays every cell on every tick" (seed: u64, is_sparse: Bool) {
@@ -120,8 +120,8 @@ fn compare_with_model(seed: u64, delays: [Int], ticks: Int, chance: F64) {
       slow.spikes.push(Sent { due: tick, cell, weight })
     }
 
-    activity = processor.step()
-    expected = slow.step(design, tick)
+    activity = processor.run_tick()
+    expected = slow.run_tick(design, tick)
     expect activity.fired.map(cell => Int(cell)).sorted() == expected.fired
     expect activity.runs == expected.ran.size and activity.instructions == expected.instructions
     for cell in expected.ran {

@@ -20,36 +20,36 @@ pub fn run<E>(
   proved require are_on(probes, network)
 
   // Every tick of the stimulus is run, and is on a page that's drawn.
-  claim if succeeds { Processor.step.calls.size == old stimulus.ticks }
-  claim after Processor.step returned tick {
+  claim if succeeds { Processor.run_tick.calls.size == old stimulus.ticks }
+  claim after Processor.run_tick returned tick {
     fails or any Chart.draw(_, page, _) returned _ { page.has(tick) }
   }
 
   // Each tick that ran more instructions than the budget has its line written.
-  claim after Processor.step returned tick { fails or is_reported(tick, chart.budget) }
+  claim after Processor.run_tick returned tick { fails or is_reported(tick, chart.budget) }
 
   // No other tick does.
   claim before write_line(line, _) {
-    any Processor.step returned tick {
+    any Processor.run_tick returned tick {
       tick.instructions > chart.budget and line == overload_line(tick, chart.budget)
     }
   }
 
   // Before another tick runs, each overload on a page that was drawn has been written and flushed.
-  claim before Processor.step(_) {
+  claim before Processor.run_tick(_) {
     after Chart.draw(_, page, _) returned _ {
       every tick in page { is_reported(tick, chart.budget) }
     }
   }
 
-  claim before Processor.step(_) { is_flushed() }
+  claim before Processor.run_tick(_) { is_flushed() }
 
   var processor = Processor(network), totals = Totals {}
   ticks = Int(stimulus.ticks)
   page_size = chart.page_size(ticks)
   for first in 0..ticks by page_size {
     // Every tick before this page has been run.
-    invariant Processor.step.calls.size == first
+    invariant Processor.run_tick.calls.size == first
     invariant are_on(probes, processor.network)
 
     // A page that wrote an overload line ended with a flush.
@@ -90,15 +90,15 @@ inline fn run_page(
   ticks: Size,
 ) -> List<Activity> {
   proved require are_on(probes, processor.network)
-  claim Processor.step.calls.size == ticks
-  claim every Processor.step returned tick { result.has(tick) }
+  claim Processor.run_tick.calls.size == ticks
+  claim every Processor.run_tick returned tick { result.has(tick) }
   claim every each in result {
-    any Processor.step returned tick { tick == each }
+    any Processor.run_tick returned tick { tick == each }
   }
 
   var page = List<Activity>()
   for done in 0..ticks {
-    invariant Processor.step.calls.size == done
+    invariant Processor.run_tick.calls.size == done
 
     stimulus.play(
       processor.now,
@@ -110,7 +110,7 @@ inline fn run_page(
     }
 
     if edit probes is some(watching) { watching.watch(processor, stimulus) }
-    page.push(processor.step())
+    page.push(processor.run_tick())
   }
 
   page

@@ -50,22 +50,22 @@ const end_of_clock = Int(Tick.max_value()) + 1
 fn Shape.ticks_inside(
   self,
   start: Offset,
-  step: Offset,
+  stride: Offset,
   length: Length,
   extent: Length,
 ) -> (Int, Int) {
   claim every tick in Int(@from)..end_of_clock {
-    (result.0 <= tick < result.1) == (-length < start + (tick - @from) / @period * step < extent)
+    (result.0 <= tick < result.1) == (-length < start + (tick - @from) / @period * stride < extent)
   }
 
-  if step == 0 {
+  if stride == 0 {
     return if -length < start < extent { (@from, end_of_clock) } else { (0, 0) }
   }
 
   // How far its leading edge starts past the side of the layer that it comes in by.
-  lead = if step > 0 { start + length } else { extent - start }
-  moves_in = (1 - lead).ceil_div(step.abs())
-  moves_out = (extent + length - lead).ceil_div(step.abs())
+  lead = if stride > 0 { start + length } else { extent - start }
+  moves_in = (1 - lead).ceil_div(stride.abs())
+  moves_out = (extent + length - lead).ceil_div(stride.abs())
   (@from + moves_in * @period, @from + moves_out * @period)
 }
 

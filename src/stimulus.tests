@@ -81,10 +81,10 @@ type Slow = Int where -3 <= it <= 3
 type Few = Int where 1 <= it <= 6
 
 // A box's path along one axis of a layer that has `extent` cells.
-type Track { start: Near, step: Slow, length: Few, extent: Few }
+type Track { start: Near, stride: Slow, length: Few, extent: Few }
 
 fn Track.cells_covered(self, moves: Int) -> Int {
-  List.filled_by(@extent, cell => cell - @start - moves * @step).count(at => 0 <= at < @length)
+  List.filled_by(@extent, cell => cell - @start - moves * @stride).count(at => 0 <= at < @length)
 }
 
 test "a box is played on just the ticks when it covers a cell" (
@@ -96,7 +96,8 @@ test "a box is played on just the ticks when it covers a cell" (
 ) {
   until = from + lifetime * lifetime
   network = eye("{x.extent}x{y.extent}")
-  path = "at {x.start},{y.start} move {x.step},{y.step} every {period} from {from} until {until}"
+  path =
+    "at {x.start},{y.start} move {x.stride},{y.stride} every {period} from {from} until {until}"
   var stimulus = read_stimulus("ticks 45\nbox eye {x.length}x{y.length} {path}", network)
   for tick in 0..stimulus.ticks {
     var sent = 0
@@ -123,15 +124,15 @@ test "a layer that cuts off a disc still gets just the cells whose centers are i
   for tick in 0..6 {
     var frame = ""
     for cell in 0..x.extent * y.extent {
-      dx = F64(cell % x.extent - left - tick * x.step) + 0.5 - radius
-      dy = F64(cell / x.extent - top - tick * y.step) + 0.5 - radius
+      dx = F64(cell % x.extent - left - tick * x.stride) + 0.5 - radius
+      dy = F64(cell / x.extent - top - tick * y.stride) + 0.5 - radius
       frame.push(if dx * dx + dy * dy <= radius * radius { '1' } else { '0' })
     }
 
     frames.push(frame)
   }
 
-  text = "ticks 6\ndisc eye {size} at {left},{top} move {x.step},{y.step}"
+  text = "ticks 6\ndisc eye {size} at {left},{top} move {x.stride},{y.stride}"
   expect spikes("{x.extent}x{y.extent}", text) == frames.join(" ")
 }
 
@@ -157,7 +158,7 @@ test "a cell's touches are in the order of their lines, whenever the shapes arri
 
 test "a cell's touches are the spikes that it was sent" (x: Track, y: Track, period: Few) {
   network = eye("6x5")
-  path = "at {x.start / 3},{y.start / 3} move {x.step},{y.step} every {period} from 1"
+  path = "at {x.start / 3},{y.start / 3} move {x.stride},{y.stride} every {period} from 1"
   text =
     "ticks 12\nbox eye {x.length}x{y.length} {path} weight 1\ndisc eye {x.extent} {path} weight 2"
   var stimulus = read_stimulus(text, network)

@@ -113,8 +113,8 @@ fn pair_up(source: Coordinate, target: Coordinate) -> Axis {
     result.target.start - target.offset
   }
 
-  claim result.source.start == source.at(first) and result.source.step == Int(source.varies)
-  claim result.target.start == target.at(first) and result.target.step == Int(target.varies)
+  claim result.source.start == source.at(first) and result.source.stride == Int(source.varies)
+  claim result.target.start == target.at(first) and result.target.stride == Int(target.varies)
   claim every value: Int {
     fits = 0 <= source.at(value) < source.extent and 0 <= target.at(value) < target.extent
     if source.varies or target.varies {
@@ -143,8 +143,8 @@ fn Coordinate.inside_range(self) -> (Int, Int) {
 
 fn Coordinate.series_from(self, low: Int) -> Series {
   if @varies {
-    Series { start: low + @offset, step: 1 }
+    Series { start: low + @offset, stride: 1 }
   } else {
-    Series { start: @offset, step: 0 }
+    Series { start: @offset, stride: 0 }
   }
 }
