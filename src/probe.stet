@@ -96,7 +96,7 @@ pub fn Probes.watch(edit self, processor: Processor, stimulus: Stimulus) {
 
   // Nor is a tick on which a cell is set, if its registers then differ from the tick before.
   claim every probe in old @probes {
-    if @settings.includes(processor.now) and processor.sets(probe.cell) {
+    if @settings.includes(processor.now) and processor.will_set(probe.cell) {
       processor.will_stay(probe.cell)
         or any entry in @entries[earlier..] { entry.cell == probe.cell }
     }
@@ -115,11 +115,11 @@ pub fn Probes.watch(edit self, processor: Processor, stimulus: Stimulus) {
       @probes[position].is_settled = false
       entry = @run_entry(processor, stimulus, cell, due, input)
       @entries.push(entry)
-    } else if not is_settled or processor.sets(cell) {
+    } else if not is_settled or processor.will_set(cell) {
       quiet = @quiet_entry(processor, cell)
 
       // A `set` may have put back just what decay took, and then the next tick takes it again.
-      @probes[position].is_settled = quiet is none and not processor.sets(cell)
+      @probes[position].is_settled = quiet is none and not processor.will_set(cell)
       if quiet is some(entry) { @entries.push(entry) }
     }
   }

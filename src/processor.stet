@@ -19,7 +19,8 @@ pub type Processor {
   cells: List<Cell>,
   traffic: Traffic,
   inbox: Inbox,
-  presets: Map<CellId, Registers> = Map(),  // All the registers of each cell that's being set.
+  // All four registers of each cell that's being set, as the next tick will start with them.
+  staged: Map<CellId, Registers> = Map(),
   decayer: Decayer,
   pub readonly now: Tick = 0,            // The next tick to run.
   pub readonly spike_counts: List<Int>,  // How many spikes each layer has fired.
@@ -27,7 +28,7 @@ pub type Processor {
   claim identical(@traffic.network, @network)
   claim @cells.size == @inbox.sums.size
   claim every cell in @cells { cell.as_of <= @now }
-  claim every id, _ in @presets { id < @cells.size }
+  claim every id, _ in @staged { id < @cells.size }
 
 spec fn is_in_layer(network: Network, id: Int, index: Int) -> Bool {
   layer = network.layers.get(index) else return false
@@ -44,34 +45,41 @@ spec fn Cell.registers_at(self, network: Network, tick: Int) -> Registers {
   decayed(@code(network), @registers, tick - @as_of)
 }
 
+// Works that out. The tick can't be before the cell last ran or was set.
+fn Cell.faded(self, network: Network, tick: Tick, edit decayer: Decayer) -> Registers {
+  claim result == @registers_at(network, tick)
+
+  network.layers[@layer].program.faded(@registers, tick - @as_of, edit decayer)
+}
+
 spec fn Cell.run_at(self, network: Network, tick: Int, input: Int) -> Run {
   opaque
   run_of(@code(network), @registers_at(network, tick), input)
 }
 
 // Whether the next tick sets any of a cell's registers.
-pub fn Processor.sets(self, id: CellId) -> Bool {
+pub fn Processor.will_set(self, id: CellId) -> Bool {
   // Probes ask this on every tick, and even an empty Map is slow to search.
-  not @presets.is_empty() and @presets.has(id)
+  not @staged.is_empty() and @staged.has(id)
 }
 
 // What a cell's registers hold on the next tick, before any program runs.
-pub spec fn Processor.starts_with(self, id: Int) -> Registers {
+pub spec fn Processor.starting_registers(self, id: Int) -> Registers {
   require 0 <= id < @cells.size
 
-  preset_of(@presets, id) else @cells[id].registers_at(@network, @now)
+  staged_for(@staged, id) else @cells[id].registers_at(@network, @now)
 }
 
-spec fn preset_of(presets: Map<CellId, Registers>, id: Int) -> Registers? {
-  if 0 <= id <= CellId.max_value() and presets.get(CellId(id)) is some(registers) {
+spec fn staged_for(staged: Map<CellId, Registers>, id: Int) -> Registers? {
+  if 0 <= id <= CellId.max_value() and staged.get(CellId(id)) is some(registers) {
     registers
   } else {
     none
   }
 }
 
-spec fn Cell.with_preset(self, preset: Registers?, now: Tick) -> Cell {
-  if preset is some(registers) { Cell { ..self, registers, as_of: now } } else { self }
+spec fn Cell.with_staged(self, staged: Registers?, now: Tick) -> Cell {
+  if staged is some(registers) { Cell { ..self, registers, as_of: now } } else { self }
 }
 
 // Whether any spike reaches a cell on the next tick, from outside or across a connection.
@@ -89,9 +97,9 @@ pub spec fn Processor.input(self, id: Int) -> Int {
 
 pub spec fn Processor.next_run(self, id: Int) -> Run {
   require 0 <= id < @cells.size
-  claim result == run_of(@cells[id].code(@network), @starts_with(id), @input(id))
+  claim result == run_of(@cells[id].code(@network), @starting_registers(id), @input(id))
 
-  @cells[id].with_preset(preset_of(@presets, id), @now).run_at(@network, @now, @input(id))
+  @cells[id].with_staged(staged_for(@staged, id), @now).run_at(@network, @now, @input(id))
 }
 
 pub spec fn Processor.next_cost(self, id: Int) -> Int {
@@ -104,7 +112,7 @@ pub data Activity { tick: Tick, fired: List<CellId> = [], runs: Int = 0, instruc
 pub fn Activity.exceeds(self, budget: Int) -> Bool { @instructions > budget }
 
 pub fn Processor.new(network: Network) -> Processor {
-  claim result.now == 0 and result.traffic.history.ticks == [[]] and result.presets.size == 0
+  claim result.now == 0 and result.traffic.history.ticks == [[]] and result.staged.size == 0
   claim every id, cell in result.cells { cell.registers == [0; 4] and not result.wakes(id) }
 
   // Each cell has the program of the layer that it's in.
@@ -137,7 +145,7 @@ pub fn Processor.stimulate(edit self, cell: CellId, weight: Level) {
   }
 
   claim @cells == old @cells and @now == old @now and identical(@traffic, old @traffic)
-  claim identical(@presets, old @presets)
+  claim identical(@staged, old @staged)
 
   @inbox.add(cell, weight)
 }
@@ -149,11 +157,11 @@ pub fn Processor.set(edit self, id: CellId, register: KeptRegister, value: Level
   // It changes just that register, so the order of the calls for different ones can't matter.
   claim every other in 0..@cells.size {
     every index in 0..4 {
-      @starts_with(other)[index]
+      @starting_registers(other)[index]
         == if other == id and index == Int(register) {
           value
         } else {
-          (old self).starts_with(other)[index]
+          (old self).starting_registers(other)[index]
         }
     }
   }
@@ -165,10 +173,8 @@ pub fn Processor.set(edit self, id: CellId, register: KeptRegister, value: Level
 
   claim @cells == old @cells and @now == old @now and identical(@traffic, old @traffic)
 
-  cell = @cells[id]
-  program = @network.layers[cell.layer].program
-  faded = program.faded(cell.registers, @now - cell.as_of, edit @decayer)
-  edit registers = @presets.get_or_insert(id, faded)
+  faded = @cells[id].faded(@network, @now, edit @decayer)
+  edit registers = @staged.get_or_insert(id, faded)
   registers[Int(register)] = value
 }
 
@@ -184,13 +190,13 @@ pub fn Processor.run_tick(edit self) -> Activity {
       == if start.wakes(id) {
         Cell { ..cell, registers: start.next_run(id).kept(), as_of: start.now }
       } else {
-        cell.with_preset(preset_of(start.presets, id), start.now)
+        cell.with_staged(staged_for(start.staged, id), start.now)
       }
   }
 
   // It's as if every cell then decayed by one tick, whether or not it ran.
   claim every id, cell in start.cells {
-    held = if start.wakes(id) { start.next_run(id).kept() } else { start.starts_with(id) }
+    held = if start.wakes(id) { start.next_run(id).kept() } else { start.starting_registers(id) }
     @cells[id].registers_at(@network, @now) == decayed(cell.code(@network), held, 1)
   } by {
     // A quiet cell's spell has grown by a tick, which is the same as decaying it once more.
@@ -207,13 +213,13 @@ pub fn Processor.run_tick(edit self) -> Activity {
   claim every sum in @inbox.sums { sum is none }
 
   // Nothing is set a second time.
-  claim @presets.size == 0
+  claim @staged.size == 0
 
   // The count is of just the instructions that ran, and a quiet cell adds nothing to it.
   claim result.instructions == range_list(0, start.cells.size).sum(id => start.next_cost(id))
   claim result.runs == range_list(0, start.cells.size).count(id => start.wakes(id))
 
-  if not @presets.is_empty() { @store_presets() }
+  if not @staged.is_empty() { @store_staged() }
 
   @traffic.advance(edit @inbox)
   prove every id in 0..@cells.size {
@@ -227,14 +233,14 @@ pub fn Processor.run_tick(edit self) -> Activity {
   activity
 }
 
-fn Processor.store_presets(edit self) {
-  claim @presets.size == 0 and @cells.size == old @cells.size
+fn Processor.store_staged(edit self) {
+  claim @staged.size == 0 and @cells.size == old @cells.size
   claim every id, cell in old @cells {
-    @cells[id] == cell.with_preset(preset_of(old @presets, id), @now)
+    @cells[id] == cell.with_staged(staged_for(old @staged, id), @now)
   }
 
-  for id, registers in @presets { @cells[id] = Cell { ..@cells[id], registers, as_of: @now } }
-  @presets = Map()
+  for id, registers in @staged { @cells[id] = Cell { ..@cells[id], registers, as_of: @now } }
+  @staged = Map()
 }
 
 fn Processor.run_awake_cells(edit self) -> Activity {
@@ -307,12 +313,12 @@ pub spec fn Processor.held(self, id: Int, registers: Registers) -> Bool {
 
 // What the next tick leaves in them if the cell stays quiet.
 pub spec fn Processor.will_hold(self, id: Int, registers: Registers) -> Bool {
-  0 <= id < @cells.size and registers == @starts_with(id)
+  0 <= id < @cells.size and registers == @starting_registers(id)
 }
 
 // Those two are the same.
 pub spec fn Processor.will_stay(self, id: Int) -> Bool {
-  0 <= id < @cells.size and @held(id, @starts_with(id))
+  0 <= id < @cells.size and @held(id, @starting_registers(id))
 }
 
 // The next tick runs this cell with that result, and on that exact sum.
@@ -327,17 +333,17 @@ pub spec fn Processor.will_run(self, id: Int, input: Int, kept: Registers, fired
 pub spec fn Processor.will_take(self, id: Int, steps: [Step]) -> Bool {
   if not @wakes(id) { return false }
   code = @cells[id].code(@network)
-  turns = turns_of(code, @starts_with(id), @input(id))
+  turns = turns_of(code, @starting_registers(id), @input(id))
   are_steps_of(steps, code, turns) and steps.size == @next_cost(id)
 }
 
 // Whether no spike at all will arrive, and no register will be set.
 pub fn Processor.is_idle(self) -> Bool {
   claim if result {
-    every id: CellId { not @wakes(id) and not @sets(id) }
+    every id: CellId { not @wakes(id) and not @will_set(id) }
   }
 
-  @inbox.awake.is_empty() and @traffic.is_idle() and @presets.is_empty()
+  @inbox.awake.is_empty() and @traffic.is_idle() and @staged.is_empty()
 }
 
 pub fn Processor.due_at(self, taps: Taps) -> Due {
@@ -363,21 +369,13 @@ pub fn Processor.input_of(self, id: CellId, due: [Int]) -> Int? {
 pub fn Processor.last_registers(self, id: CellId, edit decayer: Decayer) -> Registers {
   claim @held(id, result)
 
-  if @now == 0 { @cells[id].registers } else { @faded(id, @now - 1, edit decayer) }
+  if @now == 0 { @cells[id].registers } else { @cells[id].faded(@network, @now - 1, edit decayer) }
 }
 
 pub fn Processor.next_registers(self, id: CellId, edit decayer: Decayer) -> Registers {
   claim @will_hold(id, result)
 
-  @presets.get(id) else @faded(id, @now, edit decayer)
-}
-
-// What a cell's registers have decayed to by a tick, which can't be before it last ran or was set.
-fn Processor.faded(self, id: CellId, tick: Tick, edit decayer: Decayer) -> Registers {
-  claim result == @cells[id].registers_at(@network, tick)
-
-  cell = @cells[id]
-  @network.layers[cell.layer].program.faded(cell.registers, tick - cell.as_of, edit decayer)
+  @staged.get(id) else @cells[id].faded(@network, @now, edit decayer)
 }
 
 pub fn Processor.trace(self, id: CellId, input: Int, edit decayer: Decayer) -> Trace {
