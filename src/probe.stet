@@ -65,9 +65,14 @@ spec fn Entry.is_true(self, processor: Processor, settings: Settings) -> Bool {
         run.steps.size == 0
       }
     none => not processor.wakes(@cell)
-      and processor.will_hold(@cell, @registers)
-      and not processor.held(@cell, @registers)
+      and processor.has(@cell)
+      and @registers == processor.starting_registers(@cell)
+      and @registers != processor.previous_registers(@cell)
   }
+}
+
+spec fn is_unchanged(processor: Processor, cell: CellId) -> Bool {
+  processor.has(cell) and processor.starting_registers(cell) == processor.previous_registers(cell)
 }
 
 // Adds the entries for the processor's next tick, whose stimulus has just been played.
@@ -97,7 +102,7 @@ pub fn Probes.watch(edit self, processor: Processor, stimulus: Stimulus) {
   // Nor is a tick on which a cell is set, if its registers then differ from the tick before.
   claim every probe in old @probes {
     if @settings.includes(processor.now) and processor.will_set(probe.cell) {
-      processor.will_stay(probe.cell)
+      is_unchanged(processor, probe.cell)
         or any entry in @entries[earlier..] { entry.cell == probe.cell }
     }
   }
@@ -130,10 +135,9 @@ pub fn Probes.take_entries(edit self) -> List<Entry> { replace(edit @entries, []
 fn Probes.quiet_entry(edit self, processor: Processor, cell: CellId) -> Entry? {
   proved require not processor.wakes(cell)
   claim if result is some(entry) { entry.cell == cell and entry.is_true(processor, @settings) }
-  claim (result is none) == processor.will_stay(cell)
+  claim (result is none) == is_unchanged(processor, cell)
 
-  registers = processor.next_registers(cell, edit @decayer)
-  if registers == processor.last_registers(cell, edit @decayer) { return none }
+  registers = try processor.changed_registers(cell, edit @decayer)
   Entry { cell, tick: processor.now, registers, run: none }
 }
 

@@ -1,6 +1,6 @@
 // Runs a network a tick at a time. It only touches the spikes that are due and the cells they
-// reach.
-part proofs/processor
+// reach. The probes' view of it is in preview.stet.
+part preview, proofs/processor
 
 import ./decay { Decayer }
 import ./inbox { Inbox }
@@ -55,12 +55,6 @@ fn Cell.faded(self, network: Network, tick: Tick, edit decayer: Decayer) -> Regi
 spec fn Cell.run_at(self, network: Network, tick: Int, input: Int) -> Run {
   opaque
   run_of(@code(network), @registers_at(network, tick), input)
-}
-
-// Whether the next tick sets any of a cell's registers.
-pub fn Processor.will_set(self, id: CellId) -> Bool {
-  // Probes ask this on every tick, and even an empty Map is slow to search.
-  not @staged.is_empty() and @staged.has(id)
 }
 
 // What a cell's registers hold on the next tick, before any program runs.
@@ -298,89 +292,4 @@ fn Processor.run_awake_cells(edit self) -> Activity {
   }
 
   activity
-}
-
-// The rest lets a probe look at what the next tick will do, without changing it.
-
-pub spec fn Processor.is_due(self, due: [Int], id: Int) -> Bool {
-  are_due(due, @network, @traffic.history, id)
-}
-
-// What the last tick left in a cell's registers. Before the first, they're as they were made.
-pub spec fn Processor.held(self, id: Int, registers: Registers) -> Bool {
-  0 <= id < @cells.size and registers == @cells[id].registers_at(@network, @now - 1)
-}
-
-// What the next tick leaves in them if the cell stays quiet.
-pub spec fn Processor.will_hold(self, id: Int, registers: Registers) -> Bool {
-  0 <= id < @cells.size and registers == @starting_registers(id)
-}
-
-// Those two are the same.
-pub spec fn Processor.will_stay(self, id: Int) -> Bool {
-  0 <= id < @cells.size and @held(id, @starting_registers(id))
-}
-
-// The next tick runs this cell with that result, and on that exact sum.
-pub spec fn Processor.will_run(self, id: Int, input: Int, kept: Registers, fired: Bool) -> Bool {
-  @wakes(id)
-    and input == @input(id)
-    and kept == @next_run(id).kept()
-    and fired == @next_run(id).fired
-}
-
-// These are the instructions that it runs for this cell, and that it counts.
-pub spec fn Processor.will_take(self, id: Int, steps: [Step]) -> Bool {
-  if not @wakes(id) { return false }
-  code = @cells[id].code(@network)
-  turns = turns_of(code, @starting_registers(id), @input(id))
-  are_steps_of(steps, code, turns) and steps.size == @next_cost(id)
-}
-
-// Whether no spike at all will arrive, and no register will be set.
-pub fn Processor.is_idle(self) -> Bool {
-  claim if result {
-    every id: CellId { not @wakes(id) and not @will_set(id) }
-  }
-
-  @inbox.awake.is_empty() and @traffic.is_idle() and @staged.is_empty()
-}
-
-pub fn Processor.due_at(self, taps: Taps) -> Due {
-  claim every id: CellId {
-    if taps.cover(@network, id) { @is_due(result.to(id), id) }
-  }
-
-  @traffic.due_at(taps)
-}
-
-// The exact sum of the spikes that reach a cell, if any do. `due` has the connections that bring
-// them.
-pub fn Processor.input_of(self, id: CellId, due: [Int]) -> Int? {
-  proved require @is_due(due, id)
-  claim (result is not none) == @wakes(id)
-  claim if result is some(sum) { sum == @input(id) }
-
-  proof due_adds_up(due, @network, @traffic.history, id)
-  if due.is_empty() { return @inbox.sums[id] }
-  (@inbox.sums[id] else 0) + due.sum(index => Int(@network.connections[index].weight))
-}
-
-pub fn Processor.last_registers(self, id: CellId, edit decayer: Decayer) -> Registers {
-  claim @held(id, result)
-
-  if @now == 0 { @cells[id].registers } else { @cells[id].faded(@network, @now - 1, edit decayer) }
-}
-
-pub fn Processor.next_registers(self, id: CellId, edit decayer: Decayer) -> Registers {
-  claim @will_hold(id, result)
-
-  @staged.get(id) else @cells[id].faded(@network, @now, edit decayer)
-}
-
-pub fn Processor.trace(self, id: CellId, input: Int, edit decayer: Decayer) -> Trace {
-  proved require @wakes(id) and input == @input(id)
-  claim @will_run(id, input, result.kept, result.fired) and @will_take(id, result.steps)
-
-  @network.layers[@cells[id].layer].program.trace(@next_registers(id, edit decayer), input)
 }
