@@ -1,4 +1,7 @@
 // Adds up the spikes that reach each cell on one tick, and lists the cells that they woke.
+//
+// This is why the order of a tick's spikes doesn't matter. That rule is claimed on
+// `Processor.stimulate` and `Processor.run_tick`, by which a cell runs once, on their exact sum.
 import ./level { Level }
 import ./network { CellId }
 
@@ -38,35 +41,6 @@ pub fn Inbox.pop(edit self) -> (CellId, Int)? {
 
   cell = try @awake.pop()
   (cell, @sums[cell].take() else panic("a cell that's awake has a sum"))
-}
-
-pub data Arrival { cell: CellId, weight: Level }
-
-// What a cell has after some calls of `add`. It's only here to state the rule about order.
-pub fn sum_after(cells: Size, arrivals: [Arrival], cell: CellId) -> Int? {
-  require cell < cells, arrivals.all(arrival => arrival.cell < cells)
-  claim never panics
-  claim (result is none) == arrivals.all(arrival => arrival.cell != cell)
-  claim (result else 0) == arrivals.sum(arrival => share(arrival, cell))
-
-  var inbox = Inbox(cells)
-  for done, next in arrivals {
-    invariant every sum in inbox.sums { -32_768 * done <= (sum else 0) <= 32_767 * done }
-
-    inbox.add(next.cell, next.weight)
-  }
-
-  inbox.sums[cell]
-}
-
-pub spec fn share(arrival: Arrival, cell: CellId) -> Int {
-  if arrival.cell == cell { arrival.weight } else { 0 }
-}
-
-pub proof fn order_is_ignored(cells: Size, arrivals: [Arrival], shuffled: [Arrival], cell: CellId) {
-  require cell < cells, arrivals.all(arrival => arrival.cell < cells)
-  require is_permutation(arrivals, shuffled)
-  claim sum_after(cells, arrivals, cell) == sum_after(cells, shuffled, cell)
 }
 
 test "strong spikes that cancel out still wake their cell, once" {

@@ -176,8 +176,8 @@ pub fn Processor.run_tick(edit self) -> Activity {
   spec start = old self
   claim result.tick == start.now and @now == start.now + 1
 
-  // A cell that any spike reaches runs once, on the sum of them all. No other cell is touched,
-  // except to store what it was set to.
+  // A cell that any spike reaches runs once, on the sum of them all, so their order can't matter.
+  // No other cell is touched, except to store what it was set to.
   claim @cells.size == start.cells.size
   claim every id, cell in start.cells {
     @cells[id]
