@@ -8,7 +8,7 @@ pub type Style = raster | frames | off
 // Whatever depends on all the layers is worked out once, so that a raster's page does no work for
 // the quiet ones.
 pub type Chart {
-  pub readonly style: Style,
+  style: Style,
   pub readonly budget: Int,   // For marking the overloaded ticks.
   layers: List<Layer>,        // In the order that they're drawn, perhaps with repeats.
   in_cell_order: List<Size>,  // The positions in `layers`, sorted by their first cells.
@@ -54,6 +54,12 @@ pub fn Chart.draw<E>(self, page: [Activity], write: fn([u8]) fails E) {
   }
 
   write("\n")
+}
+
+// Ends what's printed under a page's chart, such as its overloads, with a blank line. With no
+// chart, the pages run together.
+pub inline fn Chart.end_section<E>(self, write: fn([u8]) fails E) {
+  if @style != :off { write("\n") }
 }
 
 // A spike, in the column of its tick.

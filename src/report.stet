@@ -58,14 +58,11 @@ pub fn run<E>(
     size = min(page_size, ticks - first)
     page = run_page(edit processor, edit stimulus, edit probes, network, size)
     chart.draw(page, write)
-    if edit probes is some(watching) and not watching.entries.is_empty() {
-      for entry in watching.take_entries() { write_entry(entry, network, write) }
-      if chart.style != :off { write("\n") }
-    }
+    if edit probes is some(watching) { write_entries(edit watching, chart, write) }
 
     overloads = write_overloads(page, chart.budget, write)
     if overloads > 0 {
-      if chart.style != :off { write("\n") }
+      chart.end_section(write)
 
       // The run may be stopped before there's enough output to fill the buffer.
       flush_output(flush)
@@ -133,6 +130,12 @@ spec fn is_reported(tick: Activity, budget: Int) -> Bool {
 
 spec fn is_flushed() -> Bool {
   after write_line returned _ { flush_output returned _ }
+}
+
+fn write_entries<E>(edit probes: Probes, chart: Chart, write: fn([u8]) fails E) {
+  if probes.entries.is_empty() { return }
+  for entry in probes.take_entries() { write_entry(entry, probes.network, write) }
+  chart.end_section(write)
 }
 
 // Returns how many there were.
