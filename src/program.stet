@@ -108,15 +108,8 @@ pub inline fn Program.run(
   while next < @code.size {
     invariant run_from(@code, next, Run { registers, fired, instructions }) == meant
 
-    instruction = @code[next]
-    next += 1
     instructions += 1
-    match execute(instruction, edit registers) {
-      :halted => break
-      :fired => fired = true
-      :tested(true) | :jumped => next += instruction.skip
-      :tested(false) | :wrote(_) => {}
-    }
+    _ = @run_next(edit next, edit registers, edit fired)
   }
 
   kept = [registers[0], registers[1], registers[2], registers[3]]
@@ -125,6 +118,28 @@ pub inline fn Program.run(
 
 // What an instruction did. A result is the exact one, from before it was clamped.
 pub type Effect = halted | fired | wrote(exact: Int) | tested(held: Bool) | jumped
+
+// Runs the instruction at `next`, and moves that on, to the end if it halts. `run` and `trace` each
+// call this from a loop of their own: `run` skips the decays and keeps no list, since every cell
+// pays for it, while `trace` has to show them all as steps.
+inline fn Program.run_next(
+  self,
+  edit next: Int,
+  edit registers: [Level; 5],
+  edit fired: Bool,
+) -> Effect {
+  instruction = @code[next]
+  next += 1
+  effect = execute(instruction, edit registers)
+  match effect {
+    :halted => next = @code.size
+    :fired => fired = true
+    :tested(true) | :jumped => next += instruction.skip
+    :tested(false) | :wrote(_) => {}
+  }
+
+  effect
+}
 
 inline fn execute(instruction: Instruction, edit registers: [Level; 5]) -> Effect {
   operand = match instruction.operand {
@@ -197,16 +212,9 @@ pub fn Program.trace(self, kept: Registers, input: Int) -> Trace {
     invariant turns[steps.size..]
       == turns_from(@code, next, Run { registers, fired, instructions: steps.size })
 
-    instruction = @code[next]
-    effect = execute(instruction, edit registers)
-    steps.push(Step { position: next, effect })
-    next += 1
-    match effect {
-      :halted => break
-      :fired => fired = true
-      :tested(true) | :jumped => next += instruction.skip
-      :tested(false) | :wrote(_) => {}
-    }
+    position = next
+    effect = @run_next(edit next, edit registers, edit fired)
+    steps.push(Step { position, effect })
   }
 
   Trace { kept: [registers[0], registers[1], registers[2], registers[3]], fired, steps }
