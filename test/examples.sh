@@ -1,11 +1,7 @@
 #!/bin/sh
 # Runs the built program on the examples, and checks that they detect what they say.
-set -eu
+. "$(dirname "$0")/common.sh"
 examples=$(dirname "$0")/../examples
-
-expect_line() {
-  grep -qxF -- "$1" out || { echo "expected the line '$1' in:"; cat out; exit 1; }
-}
 
 "$PROGRAM" run "$examples/cells.asm" "$examples/edges.net" "$examples/ball.stim" --chart frames > out
 expect_line '      ..............  #.....#.......  ..#.....#.....  ....#.....#...  ......#.....#.'

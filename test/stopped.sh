@@ -1,28 +1,27 @@
 #!/bin/sh
 # Stops the built program partway through a run, and checks that a file or a pipe already has every
 # finished page's overloads.
-set -eu
-failed=0
+. "$(dirname "$0")/common.sh"
 
-compare() {
-  cmp -s expected out || { echo "$1:"; diff expected out || true; failed=1; }
+# Takes a description.
+expect_delivered() {
+  description=$1
+  cmp -s expected out || fail "$(diff expected out)"
 }
-
-printf 'program relay\nfire\nend\n' > cells
 
 # Ctrl-C, in a long quiet spell.
 echo 'layer eye 3x1 relay' > net
 printf 'ticks 4000000000\nbox eye 3x1 until 2\n' > stimulus
 printf 'tick %d overloaded: 3 instructions, budget 2\n' 0 1 > expected
 timeout -s INT -k 5 2 "$PROGRAM" run cells net stimulus --budget 2 --chart off > out || true
-compare 'after Ctrl-C'
+expect_delivered 'after Ctrl-C'
 
 # If those lines can't be delivered, the run ends there, with the usual code for a full disk.
 code=0
 timeout 20 "$PROGRAM" run cells net stimulus --budget 2 --chart off > /dev/full 2> out || code=$?
 echo "exit $code" >> out
 printf 'neuron: "standard output": the disk is full\nexit 2\n' > expected
-compare 'on a full disk'
+expect_delivered 'on a full disk'
 
 # Takes a chart, the ticks in two of its pages, where the output goes, and any more options. The
 # second page has an overloaded tick. The tick after that page has 10^11 spikes, so it's still running
@@ -48,7 +47,7 @@ box eye 3x1 from $(($2 / 2)) until $(($2 / 2 + 1))"
 
   kill -KILL "$running"
   wait
-  compare "--chart $1, killed while writing to $3"
+  expect_delivered "--chart $1, killed while writing to $3"
 }
 
 echo 'layer field 1000x1000 relay' >> net
@@ -60,5 +59,3 @@ for destination in out pipe; do
 done
 
 kill_after_two_pages raster 120 pipe '--probe eye[2,0] --steps'
-
-exit "$failed"
