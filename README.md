@@ -1,17 +1,22 @@
 # Programmable Neuron Processor
 
-An emulator for an invented, event-driven processor, for building edge and motion detectors from
-model nerve cells. Each cell runs a short byte program whenever spikes reach it. You supply the
-programs, a table of connections and a moving stimulus, and it prints spike charts and the ticks
-that went over the instruction budget.
+This command lets you build edge and motion detectors from model nerve cells, and watch them work. It
+emulates an invented processor, in which each cell runs a short program whenever spikes reach it. You
+write three files: the cells' programs, a network that connects the cells, and a moving stimulus. The
+command prints a chart of the spikes, and reports each tick that ran more instructions than its budget.
 
-## Try it
+## Running it
+
+Build the command, and go to the folder of examples.
 
     stet build -o tmp/neuron
     cd examples
-    ../tmp/neuron run cells.asm edges.net ball.stim --chart frames --show edge
+
+`run` takes the programs, the network and the stimulus, in that order. Here a ball rolls across an eye,
+and a layer of edge detectors picks out its rim. Each `#` is a cell that fired.
 
 ```
+$ ../tmp/neuron run cells.asm edges.net ball.stim --chart frames --show edge
 tick  0               1               2               3               4
 edge  ..............  ..............  ..............  ..............  ..............
       ..............  ..###.........  ....###.......  ......###.....  ........###...
@@ -22,13 +27,18 @@ edge  ..............  ..............  ..............  ..............  ..........
       ..............  .#...#........  ...#...#......  .....#...#....  .......#...#..
       ..............  ..###.........  ....###.......  ......###.....  ........###...
       ..............  ..............  ..............  ..............  ..............
+
+eye: 182 spikes
+edge: 64 spikes
+5 ticks, 407 cell runs, 653 instructions
+0 ticks overloaded: the busiest ran 147 instructions, budget 10,000
 ```
 
-In the next one, a bar moves right and then left, and then the whole eye flashes.
-
-    ../tmp/neuron run cells.asm motion.net sweep.stim --show rightward --show leftward --budget 30
+In the next run, a bar moves right and then left, and one cell detects each direction. Each `|` is a
+spike. Then the whole eye flashes, which takes more than this run's budget of 30 instructions a tick.
 
 ```
+$ ../tmp/neuron run cells.asm motion.net sweep.stim --show rightward --show leftward --budget 30
 tick            0         10        20        30        40        50
 rightward[0,0]  .......|...|...|........................................
 leftward[0,0]   ...............................|...|...|................
@@ -36,9 +46,16 @@ overloaded                                                       !!
 
 tick 49 overloaded: 32 instructions, budget 30
 tick 50 overloaded: 40 instructions, budget 30
-```
 
-Each run ends with its totals. `../tmp/neuron list cells.asm` shows the programs' bytes.
+eye: 88 spikes
+onset: 24 spikes
+right: 7 spikes
+left: 7 spikes
+rightward: 3 spikes
+leftward: 3 spikes
+56 ticks, 304 cell runs, 588 instructions
+2 ticks overloaded: the busiest ran 40 instructions, budget 30
+```
 
 | Option | Meaning |
 |-|-|
@@ -51,68 +68,21 @@ Each run ends with its totals. `../tmp/neuron list cells.asm` shows the programs
 | `--steps` | Add the instructions that a probed cell runs |
 | `--probe-from T`, `--probe-until T` | The first tick that's probed, and the first that isn't. The default is the whole run |
 
+The other command is `list`, as in `../tmp/neuron list cells.asm`. It shows each program's bytes.
+
 The exit code is 1 for a mistake in a file or a layer's name, or a probed cell that's outside its
 layer, and 2 for a bad option or a failure to read or write. It's 102 if memory runs out, and 141 if a
 run's reader leaves early, as `head` does. An overloaded tick isn't an error.
 
-A run is printed a page at a time. A page is 60 ticks of a raster, the frames that fit side by side,
-or one tick with `--chart off`. If it has an overloaded tick, then that page, its overload lines and
-everything before them reach the file or pipe before the next tick runs. So however a run is stopped,
-only the page in progress can lose its overloads. Pages with none may be lost too, if they come after
-the last overload.
+## Writing the three files
 
-## Probing a cell
+On each tick, from 0, the processor adds up the spikes that arrive at each cell, and then runs those
+cells' programs, once each. Other cells aren't touched. When a cell fires, its spike crosses each of its
+connections, and arrives after that connection's delay. Each instruction that runs costs 1 from the
+tick's budget. An overloaded tick is reported, but still runs to its end, so the budget never changes
+which cells fire.
 
-In slow.stim, the bar moves every 3 ticks, and the motion detectors stay silent. A probe shows why.
-
-    ../tmp/neuron run cells.asm motion.net slow.stim --chart off --probe 'right[3,0]' --steps
-
-```
-probe right[3,0] tick 10 ran: v 0 a 0 b 0 c 0
-  50 from onset[2,0] on tick 7
-  in 50
-  0 below in 100 -> 2: yes
-probe right[3,0] tick 11 ran: v 0 a 0 b 0 c 0
-  50 from onset[3,0] on tick 10
-  in 50
-  0 below in 100 -> 2: yes
-eye: 48 spikes
-onset: 8 spikes
-right: 0 spikes
-...
-```
-
-The cell needs both spikes on one tick to reach 100, and they miss each other by one. So it jumps over
-its `fire` both times. In motion.net, change the delay from `onset[x-1,y]` to 4, and they meet.
-
-Entries go by tick, and then in the order that the cells were first named. A page's entries come after
-its chart and before its overload lines. Probes don't depend on `--show`, and never change a run.
-
-| Line | Meaning |
-|-|-|
-| `probe CELL tick T STATE: …` | The cell `fired`, `ran` without firing, or was `quiet`, and these are its registers at the tick's end. A quiet tick has no other lines, and is only shown if its registers differ from the tick before, through a decay, a leak or a `set` line. Before tick 0, they're all 0 |
-| `30 from stimulus line 4` | A spike from a shape. These come first, by line |
-| `60 from eye[0,0] on tick 3` | A spike from a cell, which may have fired before `--probe-from`. These go by the sender's layer, y and x, then by that tick, and then by weight |
-| `in 90` | The sum that the program got |
-| `1 add v in: v 105` | With `--steps`, an instruction as `list` shows it. It adds the register that it wrote, or `yes` or `no` for whether its test held |
-
-A value that was clamped is followed by the exact one, as in `in 32767 (clamped from 40000)`.
-
-Many probes with many shapes are slow. Each time that a probed cell runs, its probe looks through all
-the shapes that are showing, on every layer. So that cost grows with the number of probed cells that
-run, times the number of those shapes, times the ticks that are probed. With a `box` line for each cell
-of a 256x256 layer, 200 ticks took 0.4 s with no probe, 4 s with 64 and 13 s with 256. To shorten it,
-probe fewer cells, or use `--probe-from` and `--probe-until`.
-
-## The processor
-
-On each tick, from 0, it adds up the spikes that arrive at each cell, and then runs those cells'
-programs, once each. Other cells aren't touched. A cell that fires puts its spike in a ring of
-future ticks. Each instruction that runs costs 1. An overloaded tick is reported, but still runs to
-its end.
-
-It has room for 4,194,304 cells and 67,108,864 connections, and a 32-bit clock. In all three kinds
-of file, `#` starts a comment.
+In all three files, `#` starts a comment.
 
 ### Programs
 
@@ -170,8 +140,8 @@ edge[x,y]   total[0,0]    10    3
 ```
 
 A row stands for every `x` and `y` that put both ends inside their layers, so it can connect one cell
-to one, one to many, many to one, or each to its neighbor. `[0,0]` is the top left. A weight is -32768
-to 32767, and a delay is 1 to 65535 ticks.
+to one, one to many, many to one, or each to its neighbor. `[0,0]` is the top left, and layers don't
+wrap round at their edges. A weight is -32768 to 32767, and a delay is 1 to 65535 ticks.
 
 ### Stimulus
 
@@ -181,8 +151,9 @@ box  eye 2x4 at -2,0 move 1,0 every 2
 disc eye 3   at 5,0 from 25 until 30 weight 60
 ```
 
-`ticks` is the length of the run. On each tick, each shape sends a spike to each cell that it covers.
-After the layer and the size, these settings can come in any order:
+`ticks` is the length of the run. A `box` has a width and a height, and a `disc` has a diameter. On each
+tick, each shape sends a spike to each cell that it covers. After the layer and the size, these settings
+can come in any order:
 
 | Setting | Meaning | Default |
 |-|-|-|
@@ -210,85 +181,92 @@ doesn't make the cell run or cost any instructions, and it leaves the other regi
 These lines can come anywhere in the file, in any order. It's a mistake to set the same register of the
 same cell twice on one tick, even to the same value or after the run's end.
 
+## Probing a cell
+
+In slow.stim, the bar moves every 3 ticks, and the motion detectors stay silent. A probe shows why.
+
+```
+$ ../tmp/neuron run cells.asm motion.net slow.stim --chart off --probe 'right[3,0]' --steps
+probe right[3,0] tick 10 ran: v 0 a 0 b 0 c 0
+  50 from onset[2,0] on tick 7
+  in 50
+  0 below in 100 -> 2: yes
+probe right[3,0] tick 11 ran: v 0 a 0 b 0 c 0
+  50 from onset[3,0] on tick 10
+  in 50
+  0 below in 100 -> 2: yes
+eye: 48 spikes
+onset: 8 spikes
+right: 0 spikes
+left: 0 spikes
+rightward: 0 spikes
+leftward: 0 spikes
+30 ticks, 134 cell runs, 190 instructions
+0 ticks overloaded: the busiest ran 10 instructions, budget 10,000
+```
+
+The cell needs both spikes on one tick to reach 100, and they miss each other by one. So it jumps over
+its `fire` both times. In motion.net, change the delay from `onset[x-1,y]` to 4, and they meet.
+
+A probe prints an entry for each tick on which something happens to its cell. Entries go by tick, and
+then in the order that the cells were first named. They come after the chart of their ticks, and before
+those ticks' overload lines. Probes don't depend on `--show`, and never change a run.
+
+| Line | Meaning |
+|-|-|
+| `probe CELL tick T STATE: …` | The cell `fired`, `ran` without firing, or was `quiet`, and these are its registers at the tick's end. A quiet tick has no other lines, and is only shown if its registers differ from the tick before, through a decay, a leak or a `set` line. Before tick 0, they're all 0 |
+| `30 from stimulus line 4` | A spike from a shape. These come first, by line |
+| `60 from eye[0,0] on tick 3` | A spike from a cell, which may have fired before `--probe-from`. These go by the sender's layer, y and x, then by that tick, and then by weight |
+| `in 90` | The sum that the program got |
+| `1 add v in: v 105` | With `--steps`, an instruction as `list` shows it. It adds the register that it wrote, or `yes` or `no` for whether its test held |
+
+A value that was clamped is followed by the exact one, as in `in 32767 (clamped from 40000)`.
+
+## Limits
+
+- **Size.** The processor has room for 4,194,304 cells and 67,108,864 connections, and a run can last
+  for 4,294,967,295 ticks.
+- **Time.** Quiet cells take no time, and a shape costs little more than the cells that it covers. A busy
+  network runs about 30 million programs a second. A chart takes about as long as the run and its text.
+- **Memory.** The largest network, with every cell firing, takes about 1.6 GB for 20 ticks. Nothing
+  limits the spikes that are on their way, and each takes 8 bytes, so long delays in a busy network need
+  more. So do large charts and long files: a raster of four million busy cells takes about 3.6 GB.
+- **Probes.** A few probes cost little, and only one page's entries are kept in memory. Many probes with
+  many shapes are slow, since the cost grows with the probed cells that run, times the shapes that are
+  showing on any layer, times the ticks that are probed. Probe fewer cells, or use `--probe-from` and
+  `--probe-until`.
+- **Stopping a run.** A run is printed a page at a time. A page is 60 ticks of a raster, the frames that
+  fit side by side, or one tick with `--chart off`. A page with an overloaded tick reaches the file or
+  pipe, with everything before it, before the next tick runs. So if you stop a run, only the page in
+  progress can lose its overloads, though pages that come after the last overload may be lost too.
+
 ## What's proved and what's tested
 
-Proved, for every program, network and tick. Unless a line rules out a crash, it's about the runs
-that don't crash.
-- **Order doesn't matter.** On each tick, each cell that any spike reaches runs its layer's program
-  once, on the exact sum of them all, from the stimulus and the connections alike. No other cell
-  runs or costs anything.
-- The ticks when the box around a shape is over its layer, and the `x` and `y` that the shape covers on
-  each, are worked out exactly, however far it has moved. Sending those cells their spikes, once each,
-  on time and with the shape's weight, is only tested.
-- On each of those ticks, the number of a shape's rows that are worked out is at most two more than the
-  number of cells that it covers. The time that this takes is only tested.
-- **A quiet cell decays just as if it had been visited on every tick,** however long the spell, and
-  each register by its own `decay` or `leak`. Decay never strengthens a value or takes it past zero.
-- **Setting a register only stores the number.** On that tick it's exactly that value, and a program that
-  runs reads it. Every other register is as it would have been, so the order of setting different ones
-  doesn't matter, and no cell is made to run or charged for it. Reading the `set` lines, refusing a
-  repeat, and passing each to the processor on its tick are only tested.
-- **A spike crosses each of its cell's connections once, after exactly that connection's delay,** and
-  nothing else crosses one. Each cell has all the connections that the table's rows give it, and no
-  others, and a row covers just the `x` and `y` that put both ends inside their layers. Reading the
-  rows and layers from their text, and numbering each layer's first cell, are only tested.
-- **A tick's count is exactly the instructions that ran on it.** Every tick of the stimulus is run.
-  Unless the output fails, each that's over the budget has its line passed on to be printed, and no
-  other does. Reading `--budget`, wording the line, and printing it once and in order are only tested.
-- Once a page with an overload is drawn, no other tick runs until its overload lines have been passed
-  on to be printed, and a flush has been asked for. That the flush reaches the file or pipe, and a
-  page's length, are only tested.
-- **Each instruction does what the table above says,** as [src/semantics.stet](src/semantics.stet)
-  states it. So `in`, `add`, `sub` and `scale` give the exact answer if it fits, and otherwise the
-  nearest limit. Each has the opcode that the table gives it. The registers' numbers, and turning a
-  program's text into bytes, are only tested.
-- **The words after `bytes` are read as the whole bytes that were written.** If those aren't four bytes
-  that make an instruction, they're refused at their line. Splitting the line into words, and putting
-  the instruction in its program, are only tested.
-- **A cell's program can't crash or loop forever,** and a run costs at most the program's length.
-- No text can crash the assembler or the stimulus reader, and no bytes can crash the loader. A valid
-  instruction's bytes decode to that instruction, and a program that loads is just its bytes, decoded.
-- The chart is given every layer that `--show` names, in the order named, and no others. Reading the
-  options, and drawing the layers in that order, are only tested.
-- Unless the output fails, every tick is on a page that's passed to the chart. Drawing that page is
-  only tested.
-- **A probe's entry is true, provided that the probe looks at the right moment:** after the tick's
-  shapes and `set` lines have been applied, and before its programs run. That timing is only tested.
-  The entry's registers, its sum, and whether the cell ran or fired are the processor's for that tick.
-  Its steps are just the instructions that ran and were counted, each with its exact result. Its spikes
-  from cells are just those that arrived, each with its sender, tick and weight. A quiet cell only has
-  an entry if its registers have just changed.
-- On each tick that the probes look at, each probed cell that runs gets an entry. That they look at
-  just the ticks you asked for, and that a quiet cell gets an entry whenever decay or a `set` line
-  changes it, are only tested.
-- Probes can only read the processor and the stimulus, and all of the above holds with probes or without.
+`stet prove --thorough` proves these rules for every program, network and tick. Apart from the last,
+they're about runs that don't crash, and no proof covers running out of memory.
 
-No proof covers running out of memory. Outside the parts that can't crash, an index or a sum that
-isn't proved to be in range is checked at run time, so a slip there would stop the command.
+- **The order of spikes doesn't matter.** A cell that any spike reaches runs once on that tick, on their
+  exact sum. No other cell runs or costs anything.
+- **A quiet cell decays just as if it had been visited on every tick.**
+- **Every overloaded tick is passed on to be printed,** unless the output fails, and no other tick is. A
+  tick's count is exactly the instructions that ran on it.
+- **A spike crosses each of its cell's connections once,** after exactly that connection's delay. Once
+  the network's rows have been read, each cell has just the connections that they give it.
+- **Each instruction has the opcode and the effect in the table above,** and no result wraps round.
+- **Setting a register only stores the number.** It changes no other register, and makes no cell run.
+- **The `x` and `y` that a shape covers are worked out exactly,** however far it has moved.
+- **A probe can't change a run,** and it gets the processor's true registers, sum, steps and spikes from
+  other cells, provided that it looks just before the tick's programs run.
+- **A cell's program can't crash or loop forever,** and no text can crash the assembler or the stimulus
+  reader.
 
-Only tested:
-- The charts, the totals, the options and the shapes. For random programs, networks and boxes, the
-  command's whole output is compared with that of a slow model, which decays every cell on every tick.
-  So are the cells' registers, with delays of up to 700 ticks. Discs, wide layers, shapes that
-  travel millions of cells and the longest delays have tests of their own.
-- The rest of probing: reading its options, finding a named cell, listing the stimulus's spikes, and
-  printing each entry once, in order, with the right words and in its place on the page. Random probes
-  are compared with the slow model, and the output without their entries is compared with that of a
-  run that has none.
-- Whole runs with `set` lines. Random ones are compared with the slow model, and with the same lines
-  in another order. Setting all four registers of four million cells, from a file of 540 MB, took 10 s
-  and 1.7 GB. A run with no `set` line only pays for two checks on each tick.
-- That a run which is killed or stopped by Ctrl-C has delivered each finished page that has an
-  overload, and that no other page costs a flush.
-- That a valid file is accepted and a mistake is reported at its line, and that no network file
-  crashes its reader.
-- That quiet cells take no time, and nor does a shape while the box around it is outside its layer. At
-  other times it costs the cells that it covers, and a little on each tick that doesn't grow with the
-  shape or the layer. That's all that a disc just off a corner costs.
-- That a chart takes about as long as the run and its text. So do a few probes: four added 10 to 25% to
-  the time of large busy networks, and up to 40% to that of almost empty ticks. Probing takes a byte
-  for each connection, and keeps one page's entries in memory.
-- That the largest network runs. A busy network of four million cells ran about 30 million programs a
-  second on one core. With every connection in use and every cell firing, a tick took over a second,
-  and 20 ticks took 1.6 GB. Each spike that's still on its way takes 8 bytes, so long delays in a busy
-  network need more. So does a chart: a raster of four million cells that fire on every tick took 3.6 GB.
+The code around those rules is only tested, by `stet test --thorough --scripts`:
+
+- Tests check that the three files and the options are read as they were written, that a layer's name
+  with an `x` and a `y` leads to the right cell, and that a mistake is reported at its line.
+- They check that each shape's spikes and each `set` line reach the processor on the right tick, and that
+  probes look at the right moment and miss no entry.
+- They check all that's printed. For random programs, networks, boxes, `set` lines and probes, the whole
+  output is compared with that of a slow model, which decays every cell on every tick.
+- Scripts run the largest networks, stop runs partway, and check that quiet cells, shapes, charts and a
+  few probes stay cheap. The speeds and gigabytes above were measured by hand.

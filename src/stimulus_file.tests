@@ -70,7 +70,7 @@ fn documented_lines() -> List<Text> {
 
 test "any kind of line that's misspelled is told how to write that kind" {
   lines = documented_lines()
-  expect lines.size >= 4
+  expect ["ticks", "box", "disc", "set"].all(kind => lines.any(line => line.cut(' ').0 == kind))
   for line in lines {
     for misspelled in [line.upper_ascii(), "{line[1..]}", "x{line}"] {
       expect mistake_in(misspelled).contains("'{line.cut(' ').0} ")

@@ -22,3 +22,16 @@ expect_line '  50 from onset[3,0] on tick 10'
 
 "$PROGRAM" list "$examples/cells.asm" > out
 expect_line '    3  58 00 00 04  add v in'
+
+# In README.md, a block that starts with a command has all of that command's output.
+awk '
+  /^```/ { file = "" }
+  file != "" { print > file }
+  sub(/^\$ \.\.\/tmp\/neuron /, "") { print > (++count ".arguments"); file = count ".shown" }
+' "$examples/../README.md"
+for arguments in *.arguments; do
+  description="README.md's $(cat "$arguments")"
+  command="\"\$PROGRAM\" $(cat "$arguments")"
+  (cd "$examples" && eval "$command") > out
+  diff "${arguments%.arguments}.shown" out || fail 'it prints something else'
+done
