@@ -91,6 +91,8 @@ spec fn are_named(layers: [Layer], names: [Text]) -> Bool {
 }
 
 fn shown_layers(network: Network, names: [Text]) -> List<Layer> {
+  claim if succeeds { names.is_empty() or are_named(result, names) }
+
   if names.is_empty() { return network.layers }
   names.map(name => {
     index = find_layer(name, network) catch bad {

@@ -44,6 +44,10 @@ fn is_number(word: Str) -> Bool {
 
 // Returns its position in the network's layers.
 pub fn find_layer(name: Str, network: Network) -> Size fails BadName {
+  claim if succeeds {
+    result < network.layers.size and network.layers[result].name == name
+  }
+
   network.layer_named(name) else fail BadName { reason: "there's no layer named '{name}'" }
 }
 
